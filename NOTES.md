@@ -1,0 +1,15 @@
+# Notes
+
+## Open questions about the spec
+- **Whose `%s` and `{0}`?** The spec names no formatter. We take C's printf and Python's `str.format`, which both have a width and a precision.
+- **Is `{1} {0}` reordered if every translation has that order?** We say yes, and refuse it for the sequential style, since callers already pass those arguments by position. Named arguments have no order until the group gives them one.
+- **May a translation use an argument that the message doesn't?** We say yes, as with "One file" and "{count} Datei", and the argument joins the group's list. So a misspelled name becomes one more argument.
+- **Should `%d` in one text and `%s` or `%f` in another be reconciled?** We refuse the group, since we can't tell which the callers pass. Only a placeholder that leaves its type open takes it from the others.
+
+## Rules that must always hold
+1. Each value prints in the slot where it printed before, in the message and in every translation.
+2. An argument has the same name or number in every translation, and no two arguments share one.
+3. A text that reorders, repeats or skips arguments is refused for the sequential style.
+4. Literal braces and percent signs still print as themselves.
+5. An argument has one type, which every one of its slots can print.
+6. Width and precision are carried over. What the target style can't say is refused, and never dropped.
