@@ -1,0 +1,47 @@
+// Builds one list of arguments for a message and its translations, and points every slot at it.
+import ./names
+import ./template { Key, Slot, Style, Template }
+
+// An argument's number in the converted templates is its position in the list.
+pub data Argument {
+  source: Key,  // How the source templates referred to it.
+  name: Text,
+}
+
+pub data Group { templates: List<Template>, arguments: List<Argument> }
+
+// Returns the same templates, with the keys that their slots have in the target style.
+pub fn retarget(templates: [Template], to: Style) -> Group {
+  keys = list_keys(templates)
+  chosen = names.choose(keys)
+  arguments =
+    List.filled_by(keys.size, at => Argument { source: keys.key_at(at), name: chosen[at] })
+  Group { templates: templates.map(template => relabel(template, keys, arguments, to)), arguments }
+}
+
+// Numbered arguments stay in their order, and named ones are listed as they first appear.
+fn list_keys(templates: [Template]) -> Set<Key> {
+  var seen = Set<Key>()
+  for template in templates {
+    for slot in template.slots { seen.add(slot.key) }
+  }
+
+  Set.of(seen.keys().sorted_by(rank))
+}
+
+fn rank(key: Key) -> Int {
+  match key {
+    :index(index) => index
+    :name(_) => 0
+  }
+}
+
+fn relabel(template: Template, keys: Set<Key>, arguments: [Argument], to: Style) -> Template {
+  slots = template.slots.map(slot => {
+    position = keys.position(slot.key) else panic("every slot's key is listed")
+    key: Key = if to == :named { :name(arguments[position].name) } else { :index(position) }
+    Slot { ..slot, key }
+  })
+
+  Template { locale: template.locale, slots, ending: template.ending }
+}

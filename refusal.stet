@@ -1,0 +1,26 @@
+// Why a group can't be converted, and where.
+
+pub type Reason =
+  | stray_brace            // A brace is neither doubled nor part of a placeholder.
+  | bad_placeholder(Text)  // This isn't a placeholder that we can read in the source style.
+  | mixed_numbering        // One text numbers some of its placeholders and not others.
+
+// The locale is that of the translation at fault, and the offset counts bytes in its text. A fault
+// in the message itself has no locale.
+pub data Refusal { reason: Reason, locale: Text? = none, offset: Size? = none }
+
+Refusal is Shown {
+  fn text(self) -> Text {
+    offset = @offset else return describe(@reason)
+    source = if @locale is some(locale) { "translation {locale}" } else { "the message" }
+    "{source}, at byte {offset}: {describe(@reason)}"
+  }
+}
+
+fn describe(reason: Reason) -> Text {
+  match reason {
+    :stray_brace => "a literal brace has to be doubled"
+    :bad_placeholder(text) => "\"{text}\" isn't a supported placeholder in the source style"
+    :mixed_numbering => "some placeholders are numbered and some aren't"
+  }
+}

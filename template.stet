@@ -1,0 +1,25 @@
+// A template that has been taken apart, in a form that belongs to no style.
+
+pub table Style | has_braces: Bool {
+  numbered      | true  // {0}, as in Python's str.format
+  named         | true  // {name}, as in Python's str.format
+}
+
+// How a template refers to an argument. An index counts from 0, whatever the style.
+pub type Key = index(Size) | name(Text)
+
+Key is Shown {
+  fn text(self) -> Text {
+    match self {
+      :index(index) => "{index}"
+      :name(name) => name
+    }
+  }
+}
+
+// One placeholder, with the literal text that leads up to it. That text has no escapes, so it's
+// just what prints. The offset is where the placeholder began in the text that was read.
+pub data Slot { before: Text, offset: Size, key: Key }
+
+// The locale is none for the message itself. The ending is the literal text after the last slot.
+pub data Template { locale: Text?, slots: List<Slot>, ending: Text }
