@@ -1,5 +1,6 @@
 // Builds one list of arguments for a message and its translations, and points every slot at it.
 import ./names
+import ./order
 import ./template { Key, Slot, Style, Template }
 
 // An argument's number in the converted templates is its position in the list.
@@ -37,10 +38,17 @@ fn rank(key: Key) -> Int {
 }
 
 fn relabel(template: Template, keys: Set<Key>, arguments: [Argument], to: Style) -> Template {
-  slots = template.slots.map(slot => {
-    position = keys.position(slot.key) else panic("every slot's key is listed")
-    key: Key = if to == :named { :name(arguments[position].name) } else { :index(position) }
-    Slot { ..slot, key }
+  uses: List<Size> = template.slots.map(slot => {
+    keys.position(slot.key) else panic("every slot's key is listed")
+  })
+
+  if order.find_disorder(uses, to) is some(disorder) {
+    fail template.refusal(disorder.slot, disorder.reason)
+  }
+
+  slots = List.filled_by(uses.size, at => {
+    key: Key = if to == :named { :name(arguments[uses[at]].name) } else { :index(uses[at]) }
+    Slot { ..template.slots[at], key }
   })
 
   Template { locale: template.locale, slots, ending: template.ending }

@@ -5,6 +5,7 @@ pub module
 
 import ./braces
 import ./group
+import ./percent
 import ./refusal
 import ./template { Template }
 
@@ -32,7 +33,7 @@ export fn convert(message: Str, translations: [Translation], from: Style, to: St
   }
 
   converted = group.retarget(sources, to)
-  texts = converted.templates.map(braces.write)
+  texts = converted.templates.map(each => write(each, to))
   Converted {
     message: texts[0],
     translations: List.filled_by(translations.size, at => {
@@ -43,6 +44,17 @@ export fn convert(message: Str, translations: [Translation], from: Style, to: St
 }
 
 fn read(text: Str, take locale: Text?, style: Style) -> Template fails Refusal {
-  parsed = braces.read(text, style) catch fault { fail Refusal { ..fault, locale } }
+  parsed = (if style.is_printf {
+    percent.read(text)
+  } else {
+    braces.read(text, style)
+  }) catch fault {
+    fail Refusal { ..fault, locale }
+  }
+
   Template { ..parsed, locale }
+}
+
+fn write(converted: Template, style: Style) -> Text {
+  if style.is_printf { percent.write(converted, style) } else { braces.write(converted) }
 }

@@ -4,6 +4,9 @@ pub type Reason =
   | stray_brace            // A brace is neither doubled nor part of a placeholder.
   | bad_placeholder(Text)  // This isn't a placeholder that we can read in the source style.
   | mixed_numbering        // One text numbers some of its placeholders and not others.
+  | reordered              // The sequential style can only take arguments in order.
+  | repeated               // The sequential style can only take each argument once.
+  | skipped                // The printf styles can't use an argument without all those before it.
 
 // The locale is that of the translation at fault, and the offset counts bytes in its text. A fault
 // in the message itself has no locale.
@@ -22,5 +25,8 @@ fn describe(reason: Reason) -> Text {
     :stray_brace => "a literal brace has to be doubled"
     :bad_placeholder(text) => "\"{text}\" isn't a supported placeholder in the source style"
     :mixed_numbering => "some placeholders are numbered and some aren't"
+    :reordered => "the sequential style can't reorder arguments"
+    :repeated => "the sequential style can't repeat an argument"
+    :skipped => "a printf style can't skip an earlier argument"
   }
 }

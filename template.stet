@@ -1,8 +1,11 @@
 // A template that has been taken apart, in a form that belongs to no style.
+import ./refusal { Reason, Refusal }
 
-pub table Style | has_braces: Bool {
-  numbered      | true  // {0}, as in Python's str.format
-  named         | true  // {name}, as in Python's str.format
+pub table Style   | is_printf: Bool {
+  sequential      | true   // %s, as in C's printf
+  numbered_printf | true   // %1$s, as in POSIX's printf
+  numbered        | false  // {0}, as in Python's str.format
+  named           | false  // {name}, as in Python's str.format
 }
 
 // How a template refers to an argument. An index counts from 0, whatever the style.
@@ -23,3 +26,7 @@ pub data Slot { before: Text, offset: Size, key: Key }
 
 // The locale is none for the message itself. The ending is the literal text after the last slot.
 pub data Template { locale: Text?, slots: List<Slot>, ending: Text }
+
+pub fn Template.refusal(self, slot: Size, take reason: Reason) -> Refusal {
+  Refusal { reason, locale: @locale, offset: @slots[slot].offset }
+}
