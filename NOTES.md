@@ -13,3 +13,9 @@
 4. Literal braces and percent signs still print as themselves.
 5. An argument has one type, which every one of its slots can print.
 6. Width and precision are carried over. What the target style can't say is refused, and never dropped.
+
+## Other rules
+- A name begins with a letter or `_`, and goes on with letters, marks, digits, `_` and `-`, in any script. Names are compared byte for byte.
+- Preferred names are checked and returned whatever the target style is. One that equals another argument's own or default name is refused.
+- Locales are only labels. They aren't checked, and may repeat.
+- One text can't mix `%s` with `%1$s`, or `{}` with `{0}`, but texts of one group may differ.

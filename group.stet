@@ -12,11 +12,11 @@ pub data Argument {
 pub data Group { templates: List<Template>, arguments: List<Argument> }
 
 // Returns the same templates, with the keys that their slots have in the target style.
-pub fn retarget(templates: [Template], to: Style) -> Group {
+pub fn retarget(templates: [Template], to: Style, preferred: Map<Key, Text>) -> Group {
   keys = list_keys(templates)
-  chosen = names.choose(keys)
+  chosen = names.choose(keys, preferred)
   arguments =
-    List.filled_by(keys.size, at => Argument { source: keys.key_at(at), name: chosen[at] })
+    List.filled_by(keys.size, at => Argument { source: keys.key_at(at), name: chosen.key_at(at) })
   Group { templates: templates.map(template => relabel(template, keys, arguments, to)), arguments }
 }
 

@@ -1,5 +1,6 @@
 // Chooses the name of each argument.
 import unicode
+import ./refusal { Refusal }
 import ./template { Key }
 
 // A name can't begin with a digit, since it could be taken for a number.
@@ -16,9 +17,26 @@ fn is_name_char(char: Char) -> Bool {
 }
 
 // Returns a name for each key, in the same order.
-pub fn choose(keys: Set<Key>) -> List<Text> {
-  keys.map(key => match key {
+pub fn choose(keys: Set<Key>, preferred: Map<Key, Text>) -> Set<Text> fails Refusal {
+  for key, name in preferred {
+    // This is often a count from 1, which would also put the other names on the wrong arguments.
+    if not keys.has(key) { fail Refusal { reason: :unknown_argument(key) } }
+    if not is_name(name) { fail Refusal { reason: :bad_name(name) } }
+  }
+
+  var chosen = Set<Text>()
+  for at in 0..keys.size {
+    key = keys.key_at(at)
+    name = preferred.get(key) else default_name(key)
+    if not chosen.add(name) { fail Refusal { reason: :duplicate_name(name) } }
+  }
+
+  chosen
+}
+
+fn default_name(key: Key) -> Text {
+  match key {
     :index(index) => "arg{index}"
     :name(name) => name
-  })
+  }
 }

@@ -24,15 +24,21 @@ pub data Converted {
   arguments: List<Argument>,        // These are in the order that callers must pass them.
 }
 
-// Converts the whole group, or refuses all of it with the first fault that it finds.
-export fn convert(message: Str, translations: [Translation], from: Style, to: Style) -> Converted
-    fails Refusal {
+// Converts the whole group, or refuses all of it with the first fault that it finds. `names`
+// has any preferred names, each under the key that its argument has in the source.
+export fn convert(
+  message: Str,
+  translations: [Translation],
+  from: Style,
+  to: Style,
+  names: Map<Key, Text> = Map(),
+) -> Converted fails Refusal {
   var sources: List<Template> = [read(message, none, from)]
   for translation in translations {
     sources.push(read(translation.text, translation.locale, from))
   }
 
-  converted = group.retarget(sources, to)
+  converted = group.retarget(sources, to, names)
   texts = converted.templates.map(each => write(each, to))
   Converted {
     message: texts[0],

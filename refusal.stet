@@ -1,4 +1,5 @@
 // Why a group can't be converted, and where.
+import ./template { Key }
 
 pub type Reason =
   | stray_brace            // A brace is neither doubled nor part of a placeholder.
@@ -7,9 +8,12 @@ pub type Reason =
   | reordered              // The sequential style can only take arguments in order.
   | repeated               // The sequential style can only take each argument once.
   | skipped                // The printf styles can't use an argument without all those before it.
+  | unknown_argument(Key)  // A name is preferred for an argument that no text uses.
+  | bad_name(Text)         // A preferred name can't be written as a placeholder.
+  | duplicate_name(Text)   // Two arguments would have this name.
 
 // The locale is that of the translation at fault, and the offset counts bytes in its text. A fault
-// in the message itself has no locale.
+// in the message itself has no locale, and one in the names has neither.
 pub data Refusal { reason: Reason, locale: Text? = none, offset: Size? = none }
 
 Refusal is Shown {
@@ -28,5 +32,8 @@ fn describe(reason: Reason) -> Text {
     :reordered => "the sequential style can't reorder arguments"
     :repeated => "the sequential style can't repeat an argument"
     :skipped => "a printf style can't skip an earlier argument"
+    :unknown_argument(key) => "a name is preferred for argument {key}, which no text uses"
+    :bad_name(name) => "\"{name}\" can't be the name of an argument"
+    :duplicate_name(name) => "two arguments would be named \"{name}\""
   }
 }

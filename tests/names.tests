@@ -1,0 +1,54 @@
+import placeholders { Converted, Key, Refusal, Style, Translation, convert }
+import ./helpers { texts_of }
+
+fn with_names(message: Str, from: Style, take names: List<(Key, Text)>) -> Converted {
+  convert(message, [], from, :named, Map.of_pairs(names))
+}
+
+test "a preferred name follows its argument into a reordered translation" {
+  names: Map<Key, Text> = Map.of_pairs([(:index(1), "file"), (:index(0), "user")])
+  german = Translation { locale: "de", text: "%2$s von %1$s" }
+  converted = convert("%s sent %s", [german], :sequential, :named, names)
+  expect texts_of(converted) == [`{user} sent {file}`, `{file} von {user}`]
+}
+
+test "an argument with no preferred name keeps its own, or is named for its source index" {
+  expect with_names(`{a} {b}`, :named, [(:name("b"), "c")]).message == `{a} {c}`
+  expect with_names(`{2} {5}`, :numbered, [(:index(2), "c")]).message == `{c} {arg5}`
+}
+
+test "two arguments can swap names" {
+  converted = with_names(`{a} {b}`, :named, [(:name("a"), "b"), (:name("b"), "a")])
+  expect converted.message == `{b} {a}`
+  expect converted.arguments[0].source == :name("a")
+}
+
+test "two arguments never get one name" {
+  expect with_names("%s %s", :sequential, [(:index(0), "x"), (:index(1), "x")]) fails Refusal {
+    reason: :duplicate_name("x"),
+    ..,
+  }
+
+  expect with_names("%s %s", :sequential, [(:index(0), "arg1")]) fails Refusal {
+    reason: :duplicate_name("arg1"),
+    ..,
+  }
+
+  expect with_names(`{a} {b}`, :named, [(:name("b"), "a")]) fails Refusal {
+    reason: :duplicate_name("a"),
+    ..,
+  }
+}
+
+test "a name that would be read as something else is refused" {
+  expect with_names("%s", :sequential, [
+    (:index(0), each("", "1", "a b", "a:5", "a}", "a.b")),
+  ]) fails Refusal { reason: :bad_name(_), .. }
+}
+
+test "names that count from 1 are refused" {
+  expect with_names("%1$s %2$s", :numbered_printf, [
+    (:index(1), "a"),
+    (:index(2), "b"),
+  ]) fails Refusal { reason: :unknown_argument(:index(2)), locale: none, offset: none }
+}
