@@ -19,3 +19,5 @@
 - Preferred names are checked and returned whatever the target style is. One that equals another argument's own or default name is refused.
 - Locales are only labels. They aren't checked, and may repeat.
 - One text can't mix `%s` with `%1$s`, or `{}` with `{0}`, but texts of one group may differ.
+- `%c` and `{0:c}` take an integer, which is a code point. `{0:f}` takes only a float, though Python would also print an integer there.
+- Length modifiers, as in `%lld`, are kept between the printf styles, where one argument's have to agree. They're dropped for braces.

@@ -1,5 +1,6 @@
 // Reads and writes the templates of Python's str.format, such as "{0}" and "{name}".
 import scan
+import ./formats { Format, Notation }
 import ./names
 import ./refusal { Refusal }
 import ./template { Key, Slot, Style, Template }
@@ -16,14 +17,16 @@ pub fn read(text: Str, style: Style) -> Template fails Refusal {
     } else if scanner.eat("}}") {
       literal.push('}')
     } else if scanner.eat("\{") {
-      label = scanner.eat_until('}')
+      (label, specifier) = scanner.eat_until('}').cut(':')
       if not scanner.eat("}") { fail Refusal { reason: :stray_brace, offset } }
-      key = read_key(label, style, slots.size)
-        else fail Refusal { reason: :bad_placeholder(scanner.text_since(offset)), offset }
+      (some(key), some(format)) = (
+        read_key(label, style, slots.size),
+        read_format(specifier else ""),
+      ) else fail Refusal { reason: :bad_placeholder(scanner.text_since(offset)), offset }
 
       if is_counting == (not label.is_empty()) { fail Refusal { reason: :mixed_numbering, offset } }
       is_counting = label.is_empty()
-      slots.push(Slot { before: replace(edit literal, ""), offset, key })
+      slots.push(Slot { before: replace(edit literal, ""), offset, key, format })
     } else if scanner.eat("}") {
       fail Refusal { reason: :stray_brace, offset }
     }
@@ -42,9 +45,18 @@ fn read_key(label: Str, style: Style, next: Size) -> Key? {
   :index(try Size.of(try label.parse_digits(10)))
 }
 
+fn read_format(specifier: Str) -> Format? {
+  Format { notation: try Notation.all.first_where(notation => notation.in_braces == specifier) }
+}
+
 pub fn write(template: Template) -> Text {
   var text = ""
-  for slot in template.slots { text.add("{escape(slot.before)}\{{slot.key}}") }
+  for slot in template.slots {
+    specifier = slot.format.notation.in_braces
+    colon = if specifier.is_empty() { "" } else { ":" }
+    text.add("{escape(slot.before)}\{{slot.key}{colon}{specifier}}")
+  }
+
   text + escape(template.ending)
 }
 

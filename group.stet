@@ -2,11 +2,13 @@
 import ./names
 import ./order
 import ./template { Key, Slot, Style, Template }
+import ./types { ArgumentType }
 
 // An argument's number in the converted templates is its position in the list.
 pub data Argument {
   source: Key,  // How the source templates referred to it.
   name: Text,
+  takes: ArgumentType,  // What callers may pass.
 }
 
 pub data Group { templates: List<Template>, arguments: List<Argument> }
@@ -15,8 +17,15 @@ pub data Group { templates: List<Template>, arguments: List<Argument> }
 pub fn retarget(templates: [Template], to: Style, preferred: Map<Key, Text>) -> Group {
   keys = list_keys(templates)
   chosen = names.choose(keys, preferred)
-  arguments =
-    List.filled_by(keys.size, at => Argument { source: keys.key_at(at), name: chosen.key_at(at) })
+  agreed = reconcile_types(templates)
+  if to.is_printf { check_lengths(templates) }
+
+  arguments = List.filled_by(keys.size, at => {
+    source = keys.key_at(at)
+    takes = if to.is_printf { types.exact(agreed[source]) } else { agreed[source] }
+    Argument { source, name: chosen.key_at(at), takes }
+  })
+
   Group { templates: templates.map(template => relabel(template, keys, arguments, to)), arguments }
 }
 
@@ -34,6 +43,31 @@ fn rank(key: Key) -> Int {
   match key {
     :index(index) => index
     :name(_) => 0
+  }
+}
+
+fn reconcile_types(templates: [Template]) -> Map<Key, ArgumentType> {
+  var agreed = Map<Key, ArgumentType>()
+  for template in templates {
+    for at, slot in template.slots {
+      earlier = agreed.get(slot.key) else ArgumentType.anything
+      here = slot.format.takes()
+      agreed[slot.key] = types.reconcile(earlier, here)
+        else fail template.refusal(at, :type_conflict(slot.key, earlier, here))
+    }
+  }
+
+  agreed
+}
+
+fn check_lengths(templates: [Template]) {
+  var lengths = Map<Key, Text>()
+  for template in templates {
+    for at, slot in template.slots {
+      if lengths.get_or_insert(slot.key, slot.format.length) != slot.format.length {
+        fail template.refusal(at, :length_conflict(slot.key))
+      }
+    }
   }
 }
 

@@ -8,12 +8,15 @@ import ./group
 import ./percent
 import ./refusal
 import ./template { Template }
+import ./types
 
 pub type Style = template.Style
 pub type Key = template.Key
 pub type Argument = group.Argument
+pub type ArgumentType = types.ArgumentType
 pub type Refusal = refusal.Refusal
 pub type Reason = refusal.Reason
+pub type Feature = refusal.Feature
 
 // The locale is only a label, which comes back in the result or in a refusal.
 pub data Translation { locale: Text, text: Text }
@@ -39,7 +42,11 @@ export fn convert(
   }
 
   converted = group.retarget(sources, to, names)
-  texts = converted.templates.map(each => write(each, to))
+  takes = converted.arguments.map(argument => argument.takes)
+  texts = converted.templates.map(each => {
+    if to.is_printf { percent.write(each, to, takes) } else { braces.write(each) }
+  })
+
   Converted {
     message: texts[0],
     translations: List.filled_by(translations.size, at => {
@@ -59,8 +66,4 @@ fn read(text: Str, take locale: Text?, style: Style) -> Template fails Refusal {
   }
 
   Template { ..parsed, locale }
-}
-
-fn write(converted: Template, style: Style) -> Text {
-  if style.is_printf { percent.write(converted, style) } else { braces.write(converted) }
 }

@@ -1,16 +1,24 @@
 // Why a group can't be converted, and where.
 import ./template { Key }
+import ./types { ArgumentType }
 
 pub type Reason =
-  | stray_brace            // A brace is neither doubled nor part of a placeholder.
+  | stray_brace  // A brace is neither doubled nor part of a placeholder.
   | bad_placeholder(Text)  // This isn't a placeholder that we can read in the source style.
-  | mixed_numbering        // One text numbers some of its placeholders and not others.
-  | reordered              // The sequential style can only take arguments in order.
-  | repeated               // The sequential style can only take each argument once.
-  | skipped                // The printf styles can't use an argument without all those before it.
+  | mixed_numbering  // One text numbers some of its placeholders and not others.
+  | reordered  // The sequential style can only take arguments in order.
+  | repeated  // The sequential style can only take each argument once.
+  | skipped  // The printf styles can't use an argument without all those before it.
   | unknown_argument(Key)  // A name is preferred for an argument that no text uses.
-  | bad_name(Text)         // A preferred name can't be written as a placeholder.
-  | duplicate_name(Text)   // Two arguments would have this name.
+  | bad_name(Text)  // A preferred name can't be written as a placeholder.
+  | duplicate_name(Text)  // Two arguments would have this name.
+  | type_conflict(Key, ArgumentType, ArgumentType)  // The type so far, and then this slot's.
+  | length_conflict(Key)  // C would read one argument at two sizes, as with "%d" and "%ld".
+  | no_equivalent(Feature)  // The target style can't print what this slot does.
+
+pub table Feature | description: Str {
+  notation        | "this notation"
+}
 
 // The locale is that of the translation at fault, and the offset counts bytes in its text. A fault
 // in the message itself has no locale, and one in the names has neither.
@@ -35,5 +43,10 @@ fn describe(reason: Reason) -> Text {
     :unknown_argument(key) => "a name is preferred for argument {key}, which no text uses"
     :bad_name(name) => "\"{name}\" can't be the name of an argument"
     :duplicate_name(name) => "two arguments would be named \"{name}\""
+    :type_conflict(key, earlier, here) => {
+      "argument {key} is {here.description} here, but {earlier.description} earlier"
+    }
+    :length_conflict(key) => "argument {key} has a different length modifier earlier"
+    :no_equivalent(feature) => "the target style has no equivalent of {feature.description}"
   }
 }

@@ -1,4 +1,5 @@
 // A template that has been taken apart, in a form that belongs to no style.
+import ./formats { Format }
 import ./refusal { Reason, Refusal }
 
 pub table Style   | is_printf: Bool {
@@ -22,7 +23,7 @@ Key is Shown {
 
 // One placeholder, with the literal text that leads up to it. That text has no escapes, so it's
 // just what prints. The offset is where the placeholder began in the text that was read.
-pub data Slot { before: Text, offset: Size, key: Key }
+pub data Slot { before: Text, offset: Size, key: Key, format: Format }
 
 // The locale is none for the message itself. The ending is the literal text after the last slot.
 pub data Template { locale: Text?, slots: List<Slot>, ending: Text }

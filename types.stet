@@ -1,0 +1,28 @@
+// The types of arguments, and how two slots agree on one.
+
+// What a caller may pass for an argument. A character is an integer, which is its code point.
+pub table ArgumentType | description: Str {
+  anything             | "anything"
+  number               | "a number"
+  text                 | "text"
+  integer              | "an integer"
+  float                | "a float"
+}
+
+// Returns the type of the values that both types allow, or none if there are no such values.
+pub fn reconcile(a: ArgumentType, b: ArgumentType) -> ArgumentType? {
+  if a == b { return a }
+  match (a, b) {
+    (:anything, other) | (other, :anything) => other
+    (:number, :integer) | (:integer, :number) => :integer
+    (:number, :float) | (:float, :number) => :float
+    else => none
+  }
+}
+
+// printf needs one exact type, so this chooses it where the slots left it open.
+pub table exact(open: ArgumentType) -> ArgumentType {
+  :anything or :text  => :text
+  :number or :integer => :integer
+  :float              => :float
+}
