@@ -1,8 +1,8 @@
 // Reads and writes the templates of Python's str.format, such as "{0}" and "{name}".
-import scan
-import ./formats { Format, Notation }
+import scan { Scanner }
+import ./formats { Align, Format, Notation }
 import ./names
-import ./refusal { Refusal }
+import ./refusal { Feature, Refusal }
 import ./template { Key, Slot, Style, Template }
 
 const brace = ascii_set("\{}")
@@ -45,19 +45,76 @@ fn read_key(label: Str, style: Style, next: Size) -> Key? {
   :index(try Size.of(try label.parse_digits(10)))
 }
 
+// Reads "[[fill]align][0][width][.precision][letter]".
 fn read_format(specifier: Str) -> Format? {
-  Format { notation: try Notation.all.first_where(notation => notation.in_braces == specifier) }
+  // A brace would begin a nested placeholder, which takes its width from another argument.
+  if specifier.has('{') { return none }
+
+  var scanner = scan.new(specifier), format = Format {}
+  if specifier.chars.get(1) is some(second) and align_of(second) is not none {
+    format.fill = scanner.next()
+  }
+
+  format.align = read_align(edit scanner)
+  format.has_zero_flag = scanner.eat("0")
+  format.width = try formats.read_size(edit scanner)
+  if scanner.eat(".") {
+    if scanner.peek() is not some('0'..='9') { return none }
+    format.precision = try formats.read_size(edit scanner)
+  }
+
+  format.notation = try Notation.all.first_where(notation => notation.in_braces == scanner.rest)
+  if is_valid(format) { format } else { none }
 }
 
-pub fn write(template: Template) -> Text {
+fn align_of(symbol: Char) -> Align? { Align.all.first_where(align => align.symbol == symbol) }
+
+fn read_align(edit scanner: Scanner) -> Align? {
+  align = try align_of(try scanner.peek())
+  _ = scanner.next()
+  align
+}
+
+// str.format rejects the other formats, whatever value it's given.
+fn is_valid(format: Format) -> Bool {
+  match format.notation.takes {
+    :text => format.align != :after_sign
+    :integer => format.precision is none
+    else => true
+  }
+}
+
+pub fn write(template: Template) -> Text fails Refusal {
   var text = ""
-  for slot in template.slots {
-    specifier = slot.format.notation.in_braces
+  for at, slot in template.slots {
+    specifier = write_format(without_minimum_digits(slot.format)) catch missing {
+      fail template.refusal(at, :no_equivalent(missing))
+    }
+
     colon = if specifier.is_empty() { "" } else { ":" }
     text.add("{escape(slot.before)}\{{slot.key}{colon}{specifier}}")
   }
 
   text + escape(template.ending)
+}
+
+// "%.2x" pads just as "{0:02x}" does. "%.2d" doesn't, since a width also counts a minus sign.
+fn without_minimum_digits(format: Format) -> Format fails Feature {
+  if format.notation.takes != :integer { return format }
+  digits = format.precision else return format
+  if not format.notation.is_unsigned() or digits < max(format.width, 1) {
+    fail Feature.minimum_digits
+  }
+
+  Format { notation: format.notation, has_zero_flag: true, width: digits }
+}
+
+fn write_format(format: Format) -> Text {
+  var text = ""
+  if format.fill is some(fill) { text.push_char(fill) }
+  if format.align is some(align) { text.push_char(align.symbol) }
+  if format.has_zero_flag { text.push('0') }
+  text + format.width_and_precision() + format.notation.in_braces
 }
 
 fn escape(literal: Str) -> Text { literal.replace("\{", "\{\{").replace("}", "}}") }

@@ -1,4 +1,5 @@
 // How a slot prints its value, and what that asks of the value's type.
+import scan { Scanner }
 import ./types { ArgumentType }
 
 // Each notation has its letter in printf, unless printf lacks it, and its letter in braces. Where
@@ -25,10 +26,50 @@ pub table Notation | in_printf: Str? | in_braces: Str | takes: ArgumentType {
   localized        | none            | "n"            | :number
 }
 
+pub table Align | symbol: Char {
+  left          | '<'
+  right         | '>'
+  center        | '^'
+  after_sign    | '='
+}
+
+// These fields mean what they do in str.format, which can say nearly all that printf can.
 pub data Format {
   notation: Notation = :plain,
   length: Text = "",  // This is C's length modifier, such as the "ll" of "%lld".
+  fill: Char? = none,
+  align: Align? = none,  // By default, text is on the left and numbers are on the right.
+  has_zero_flag: Bool = false,
+  width: Size = 0,
+  precision: Size? = none,  // Only printf has one for integers, where it's the fewest digits.
 }
 
-// Returns the widest type whose values can all be printed in this format.
-pub fn Format.takes(self) -> ArgumentType { @notation.takes }
+// Returns the type of the values that this format is meant for.
+pub fn Format.takes(self) -> ArgumentType {
+  if @notation.takes is :text | :integer | :float { return @notation.takes }
+  is_numeric = @notation.takes == :number or @has_zero_flag or @align == :after_sign
+  open_type(is_numeric, @precision is not none)
+}
+
+table open_type(is_numeric: Bool, has_precision: Bool) -> ArgumentType {
+  false | false => :anything
+  false | true  => :text_or_float
+  true  | false => :number
+  true  | true  => :float
+}
+
+pub fn Notation.is_unsigned(self) -> Bool { self is :unsigned | :octal | :hex | :upper_hex }
+
+const digits = ascii_set("0123456789")
+
+// Reads a width or a precision. It's 0 if there are no digits, and none if it's too large to hold.
+pub fn read_size(edit scanner: Scanner) -> Size? {
+  number = scanner.eat_while(digits)
+  if number.is_empty() { 0 } else { Size.of(try number.to_int()) }
+}
+
+// Both styles write these alike, as in "5.2".
+pub fn Format.width_and_precision(self) -> Text {
+  width = if @width == 0 { "" } else { "{@width}" }
+  if @precision is some(precision) { "{width}.{precision}" } else { width }
+}

@@ -1,12 +1,15 @@
 // Reads and writes the templates of C's printf, such as "%s" and "%1$s".
 import scan { Scanner }
-import ./formats { Format, Notation }
+import ./formats { Align, Format, Notation }
 import ./refusal { Feature, Refusal }
 import ./template { Slot, Style, Template }
 import ./types { ArgumentType }
 
-const digits = ascii_set("0123456789")
+const flag_symbols = ascii_set("-0")
 const length_letters = ascii_set("hljztqL")
+
+// "{0}" prints all of a float's digits, and a plain "%g" only 6. A float holds 15 exactly.
+const float_digits = 15
 
 // Both printf styles are read alike, since "%2$s" is how a translator reorders "%s %s".
 pub fn read(text: Str) -> Template fails Refusal {
@@ -34,21 +37,52 @@ pub fn read(text: Str) -> Template fails Refusal {
 // Reads a number such as "2$", which counts from 1. If there isn't one, nothing is consumed.
 fn read_index(edit scanner: Scanner) -> Size? {
   var ahead = scanner
-  number = try ahead.eat_while(digits).to_int()
-  index = try Size.of(number - 1)
+  index = try Size.of((try formats.read_size(edit ahead)) - 1)
   if not ahead.eat("$") { return none }
   scanner = ahead
   index
 }
 
+// Reads "[flags][width][.precision][length]letter".
 fn read_format(edit scanner: Scanner) -> Format? {
+  flags = scanner.eat_while(flag_symbols)
+  width = try formats.read_size(edit scanner)
+  precision: Size? = if scanner.eat(".") { try formats.read_size(edit scanner) } else { none }
   length = scanner.eat_while(length_letters)
   letter = "{try scanner.next()}"
   notation = try Notation.all.first_where(notation => notation.in_printf == letter)
-  if not allows_length(notation, length) { return none }
+  if not allows_length(notation, length)
+      or not flags.bytes.all(flag => allows_flag(notation, flag)) {
+    return none
+  }
 
-  // "%lf" takes the same double as "%f".
-  Format { notation, length: if notation.takes == :float and length == "l" { "" } else { length } }
+  if notation == :character and precision is not none { return none }
+
+  // printf puts text on the right, where str.format puts it on the left.
+  align: Align? = if width == 0 {
+    none
+  } else if flags.has('-') {
+    :left
+  } else if notation == :string {
+    :right
+  } else {
+    none
+  }
+
+  ignores_zero_flag = flags.has('-') or (notation.takes == :integer and precision is not none)
+  Format {
+    notation,
+    length: if notation.takes == :float and length == "l" { "" } else { length },  // "%lf" is "%f".
+    align,
+    has_zero_flag: flags.has('0') and not ignores_zero_flag,
+    width,
+    precision,
+  }
+}
+
+// C doesn't define the other combinations, and its libraries differ on them.
+fn allows_flag(notation: Notation, flag: u8) -> Bool {
+  flag == '-' or notation is not :string | :character
 }
 
 fn allows_length(notation: Notation, length: Str) -> Bool {
@@ -78,18 +112,32 @@ pub fn write(template: Template, style: Style, takes: [ArgumentType]) -> Text fa
 // printf has no "{0}", so this gives such a slot the notation that's closest for its type.
 fn made_explicit(format: Format, takes: ArgumentType) -> Format {
   if format.notation != :plain { return format }
-  notation: Notation = match takes {
-    :integer => :decimal
-    :float => :general
-    else => :string
+  match takes {
+    :integer => Format { ..format, notation: :decimal }
+    :float => Format { ..format, notation: :general, precision: format.precision else float_digits }
+    else => Format { ..format, notation: :string }
   }
-
-  Format { ..format, notation }
 }
 
 fn write_format(format: Format) -> Text fails Feature {
   letter = format.notation.in_printf else fail Feature.notation
-  "{format.length}{letter}"
+  "{padding_flag(format)}{format.width_and_precision()}{format.length}{letter}"
+}
+
+fn padding_flag(format: Format) -> Str fails Feature {
+  if format.width == 0 { return "" }
+  fill = format.fill else if format.has_zero_flag { '0' } else { ' ' }
+  match (fill, format.align else default_align(format)) {
+    (' ', :left) => "-"
+    (' ', :right) => ""
+    ('0', :after_sign) if allows_flag(format.notation, '0') => "0"
+    else => fail Feature.padding
+  }
+}
+
+fn default_align(format: Format) -> Align {
+  if format.notation.takes == :text { return :left }
+  if format.has_zero_flag { :after_sign } else { :right }
 }
 
 fn escape(literal: Str) -> Text { literal.replace("%", "%%") }

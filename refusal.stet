@@ -18,6 +18,8 @@ pub type Reason =
 
 pub table Feature | description: Str {
   notation        | "this notation"
+  padding         | "this fill or alignment"
+  minimum_digits  | "this precision on an integer"
 }
 
 // The locale is that of the translation at fault, and the offset counts bytes in its text. A fault

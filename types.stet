@@ -4,6 +4,7 @@
 pub table ArgumentType | description: Str {
   anything             | "anything"
   number               | "a number"
+  text_or_float        | "text or a float"
   text                 | "text"
   integer              | "an integer"
   float                | "a float"
@@ -16,13 +17,15 @@ pub fn reconcile(a: ArgumentType, b: ArgumentType) -> ArgumentType? {
     (:anything, other) | (other, :anything) => other
     (:number, :integer) | (:integer, :number) => :integer
     (:number, :float) | (:float, :number) => :float
+    (:text_or_float, :text) | (:text, :text_or_float) => :text
+    (:text_or_float, :float | :number) | (:float | :number, :text_or_float) => :float
     else => none
   }
 }
 
 // printf needs one exact type, so this chooses it where the slots left it open.
 pub table exact(open: ArgumentType) -> ArgumentType {
-  :anything or :text  => :text
-  :number or :integer => :integer
-  :float              => :float
+  :anything or :text_or_float or :text => :text
+  :number or :integer                  => :integer
+  :float                               => :float
 }

@@ -1,0 +1,73 @@
+import placeholders { Refusal }
+import ./helpers { alone, texts_of, together }
+
+test "width and precision are carried over in both directions" {
+  (printf, braces) = each(
+    ("%8.2f", `{0:8.2f}`),
+    ("%.0e", `{0:.0e}`),
+    ("%5d", `{0:5d}`),
+    ("%-5d", `{0:<5d}`),
+    ("%05d", `{0:05d}`),
+    ("%3c", `{0:3c}`),
+    ("%.3s", `{0:.3}`),
+    ("%10s", `{0:>10}`),
+    ("%-10.3s", `{0:<10.3}`),
+  )
+
+  expect alone(printf, :sequential, :numbered) == braces
+  expect alone(braces, :numbered, :sequential) == printf
+}
+
+test "each slot keeps its own width and precision" {
+  converted = together(["%.2f %5s", "%2$-3s %1$8.1f %1$f"], :sequential, :numbered)
+  expect texts_of(converted) == [`{0:.2f} {1:>5}`, `{1:<3} {0:8.1f} {0:f}`]
+}
+
+test "a bare width pads text on the right and a number on the left" {
+  expect texts_of(together([`{a:5} {b:5}`, `{a} {b:d}`], :named, :sequential))
+    == ["%-5s %5d", "%s %d"]
+}
+
+test "an untyped slot of a float keeps its digits" {
+  expect alone(`{0:.0f} {0} {0:.3}`, :numbered, :numbered_printf) == "%1$.0f %1$.15g %1$.3g"
+}
+
+test "a zero flag means a number, and a precision rules out an integer" {
+  expect alone(`{0:02} {1:05.3}`, :numbered, :sequential) == "%02d %05.3g"
+  expect alone(`{0:.2} {0:d}`, :numbered, :named) fails Refusal {
+    reason: :type_conflict(_, :text_or_float, :integer),
+    ..,
+  }
+}
+
+test "printf's own rules for flags and an empty precision are followed" {
+  expect alone("%-05d %.f %-s", :sequential, :numbered) == `{0:<5d} {1:.0f} {2}`
+  expect alone("%05.3d", :sequential, :numbered_printf) == "%1$5.3d"
+}
+
+test "an integer's precision becomes zeros only where that prints the same" {
+  expect alone("%.2x %-2.4u", :sequential, :numbered) == `{0:02x} {1:04d}`
+  expect alone(each("%.2d", "%5.2x", "%.0x"), :sequential, :numbered) fails Refusal {
+    reason: :no_equivalent(:minimum_digits),
+    ..,
+  }
+}
+
+test "padding that printf lacks is kept for braces and refused for printf" {
+  format = each("^9", "·<9", "<<9", ":>9", "0>3d", "<03d", "=5d", "05s", "05c")
+  expect alone("\{a:{format}}", :named, :numbered) == "\{0:{format}}"
+  expect alone("\{a:{format}}", :named, :sequential) fails Refusal {
+    reason: :no_equivalent(:padding),
+    ..,
+  }
+}
+
+test "a width from an argument, or a format that its formatter rejects, is refused" {
+  printf = each("%*d", "%.*f", "%05s", "%.2c", "%5%", "%99999999999999999999d")
+  expect alone(printf, :sequential, :named) fails Refusal { reason: :bad_placeholder(_), .. }
+}
+
+test "a nested or invalid brace format is refused" {
+  braces = each(`{0:{1}}`, `{0:{<5}`, `{0:.f}`, `{0:.2d}`, `{0:=5s}`, `{0:.99999999999999999999}`)
+  expect alone(braces, :numbered, :named) fails Refusal { reason: :bad_placeholder(_), .. }
+}
