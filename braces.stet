@@ -1,6 +1,6 @@
 // Reads and writes the templates of Python's str.format, such as "{0}" and "{name}".
 import scan { Scanner }
-import ./formats { Align, Format, Notation }
+import ./formats { Align, Format, Notation, Sign }
 import ./names
 import ./refusal { Feature, Refusal }
 import ./template { Key, Slot, Style, Template }
@@ -45,7 +45,7 @@ fn read_key(label: Str, style: Style, next: Size) -> Key? {
   :index(try Size.of(try label.parse_digits(10)))
 }
 
-// Reads "[[fill]align][0][width][.precision][letter]".
+// Reads "[[fill]align][sign][#][0][width][grouping][.precision][letter]".
 fn read_format(specifier: Str) -> Format? {
   // A brace would begin a nested placeholder, which takes its width from another argument.
   if specifier.has('{') { return none }
@@ -56,8 +56,16 @@ fn read_format(specifier: Str) -> Format? {
   }
 
   format.align = read_align(edit scanner)
+  format.sign = read_sign(edit scanner)
+  format.is_alternate = scanner.eat("#")
   format.has_zero_flag = scanner.eat("0")
   format.width = try formats.read_size(edit scanner)
+  if scanner.eat(",") {
+    format.grouping = :comma
+  } else if scanner.eat("_") {
+    format.grouping = :underscore
+  }
+
   if scanner.eat(".") {
     if scanner.peek() is not some('0'..='9') { return none }
     format.precision = try formats.read_size(edit scanner)
@@ -75,11 +83,22 @@ fn read_align(edit scanner: Scanner) -> Align? {
   align
 }
 
+fn read_sign(edit scanner: Scanner) -> Sign? {
+  for sign in Sign.all {
+    if scanner.eat(sign.symbol) { return sign }
+  }
+
+  none
+}
+
 // str.format rejects the other formats, whatever value it's given.
 fn is_valid(format: Format) -> Bool {
-  match format.notation.takes {
-    :text => format.align != :after_sign
-    :integer => format.precision is none
+  if format.notation.takes == :integer and format.precision is not none { return false }
+  match format.notation {
+    :explicit_string => not format.has_number_marks() and format.align != :after_sign
+    :character => not format.has_number_marks()
+    :binary | :octal | :hex | :upper_hex => format.grouping != :comma
+    :localized => format.grouping is none
     else => true
   }
 }
@@ -102,19 +121,29 @@ pub fn write(template: Template) -> Text fails Refusal {
 fn without_minimum_digits(format: Format) -> Format fails Feature {
   if format.notation.takes != :integer { return format }
   digits = format.precision else return format
-  if not format.notation.is_unsigned() or digits < max(format.width, 1) {
+  if not format.notation.is_unsigned() or format.is_alternate or digits < max(format.width, 1) {
     fail Feature.minimum_digits
   }
 
-  Format { notation: format.notation, has_zero_flag: true, width: digits }
+  Format { ..format, align: none, precision: none, has_zero_flag: true, width: digits }
 }
 
-fn write_format(format: Format) -> Text {
-  var text = ""
-  if format.fill is some(fill) { text.push_char(fill) }
-  if format.align is some(align) { text.push_char(align.symbol) }
-  if format.has_zero_flag { text.push('0') }
-  text + format.width_and_precision() + format.notation.in_braces
+fn write_format(format: Format) -> Text fails Feature {
+  if format.has_octal_zero { fail Feature.prefix }
+  grouping = match format.grouping {
+    none => ""
+    some(:comma) => ","
+    some(:underscore) => "_"
+    some(:by_locale) => fail Feature.grouping
+  }
+
+  var flags = ""
+  if format.fill is some(fill) { flags.push_char(fill) }
+  if format.align is some(align) { flags.push_char(align.symbol) }
+  if format.sign is some(sign) { flags.add(sign.symbol) }
+  if format.is_alternate { flags.push('#') }
+  if format.has_zero_flag { flags.push('0') }
+  "{flags}{format.width_text()}{grouping}{format.precision_text()}{format.notation.in_braces}"
 }
 
 fn escape(literal: Str) -> Text { literal.replace("\{", "\{\{").replace("}", "}}") }

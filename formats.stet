@@ -33,22 +33,41 @@ pub table Align | symbol: Char {
   after_sign    | '='
 }
 
+// What goes before a number that isn't negative. Both styles have "+" and " ".
+pub table Sign | symbol: Str {
+  plus         | "+"
+  space        | " "
+  minus_only   | "-"
+}
+
+// What separates thousands. The first two are str.format's, and the last is printf's.
+pub type Grouping = comma | underscore | by_locale
+
 // These fields mean what they do in str.format, which can say nearly all that printf can.
 pub data Format {
   notation: Notation = :plain,
   length: Text = "",  // This is C's length modifier, such as the "ll" of "%lld".
   fill: Char? = none,
   align: Align? = none,  // By default, text is on the left and numbers are on the right.
+  sign: Sign? = none,
+  is_alternate: Bool = false,    // This is "#", for a prefix such as "0x" or a point that stays.
+  has_octal_zero: Bool = false,  // This is "%#o", whose prefix is "0" and not "0o".
   has_zero_flag: Bool = false,
   width: Size = 0,
+  grouping: Grouping? = none,
   precision: Size? = none,  // Only printf has one for integers, where it's the fewest digits.
 }
 
 // Returns the type of the values that this format is meant for.
 pub fn Format.takes(self) -> ArgumentType {
   if @notation.takes is :text | :integer | :float { return @notation.takes }
-  is_numeric = @notation.takes == :number or @has_zero_flag or @align == :after_sign
+  is_numeric =
+    @notation.takes == :number or @has_zero_flag or @align == :after_sign or @has_number_marks()
   open_type(is_numeric, @precision is not none)
+}
+
+pub fn Format.has_number_marks(self) -> Bool {
+  @sign is not none or @is_alternate or @grouping is not none
 }
 
 table open_type(is_numeric: Bool, has_precision: Bool) -> ArgumentType {
@@ -68,8 +87,11 @@ pub fn read_size(edit scanner: Scanner) -> Size? {
   if number.is_empty() { 0 } else { Size.of(try number.to_int()) }
 }
 
-// Both styles write these alike, as in "5.2".
-pub fn Format.width_and_precision(self) -> Text {
-  width = if @width == 0 { "" } else { "{@width}" }
-  if @precision is some(precision) { "{width}.{precision}" } else { width }
+// Both styles write a width and a precision alike.
+pub fn Format.width_text(self) -> Text {
+  if @width == 0 { "" } else { "{@width}" }
+}
+
+pub fn Format.precision_text(self) -> Text {
+  if @precision is some(precision) { ".{precision}" } else { "" }
 }

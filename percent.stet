@@ -5,7 +5,7 @@ import ./refusal { Feature, Refusal }
 import ./template { Slot, Style, Template }
 import ./types { ArgumentType }
 
-const flag_symbols = ascii_set("-0")
+const flag_symbols = ascii_set("-+ #0'")
 const length_letters = ascii_set("hljztqL")
 
 // "{0}" prints all of a float's digits, and a plain "%g" only 6. A float holds 15 exactly.
@@ -74,15 +74,28 @@ fn read_format(edit scanner: Scanner) -> Format? {
     notation,
     length: if notation.takes == :float and length == "l" { "" } else { length },  // "%lf" is "%f".
     align,
+    sign: if flags.has('+') { :plus } else if flags.has(' ') { :space } else { none },
+    is_alternate: flags.has('#') and notation != :octal,
+    has_octal_zero: flags.has('#') and notation == :octal,
     has_zero_flag: flags.has('0') and not ignores_zero_flag,
     width,
+    grouping: if flags.has('\'') { :by_locale } else { none },
     precision,
   }
 }
 
-// C doesn't define the other combinations, and its libraries differ on them.
+// C ignores the other combinations or doesn't define them. Most are really a percent sign that
+// wasn't doubled, as in "50% off", and would give the message an argument that nobody passes.
 fn allows_flag(notation: Notation, flag: u8) -> Bool {
-  flag == '-' or notation is not :string | :character
+  is_float = notation.takes == :float
+  match flag {
+    '+' | ' ' => is_float or notation is :decimal | :integer
+    '#' => is_float or notation is :octal | :hex | :upper_hex
+    '0' => notation is not :string | :character
+    '\'' => notation is :decimal | :integer | :unsigned | :fixed | :upper_fixed | :general
+      | :upper_general
+    else => true
+  }
 }
 
 fn allows_length(notation: Notation, length: Str) -> Bool {
@@ -114,14 +127,35 @@ fn made_explicit(format: Format, takes: ArgumentType) -> Format {
   if format.notation != :plain { return format }
   match takes {
     :integer => Format { ..format, notation: :decimal }
-    :float => Format { ..format, notation: :general, precision: format.precision else float_digits }
+    :float if format.precision is not none => Format { ..format, notation: :general }
+    // Here "#" would pad the value with zeros to all 15 digits, which it doesn't in "{0:#}".
+    :float => Format { ..format, notation: :general, precision: float_digits, is_alternate: false }
     else => Format { ..format, notation: :string }
   }
 }
 
 fn write_format(format: Format) -> Text fails Feature {
   letter = format.notation.in_printf else fail Feature.notation
-  "{padding_flag(format)}{format.width_and_precision()}{format.length}{letter}"
+  var flags = ""
+  if format.sign is some(sign) and sign != :minus_only {
+    if not allows_flag(format.notation, '+') { fail Feature.sign }
+    flags.add(sign.symbol)
+  }
+
+  if format.is_alternate and format.notation == :octal { fail Feature.prefix }
+
+  // "#" does nothing in "{0:#d}".
+  if (format.is_alternate or format.has_octal_zero) and allows_flag(format.notation, '#') {
+    flags.push('#')
+  }
+
+  if format.grouping is some(grouping) {
+    if grouping != :by_locale { fail Feature.grouping }
+    flags.push('\'')
+  }
+
+  flags.add(padding_flag(format))
+  "{flags}{format.width_text()}{format.precision_text()}{format.length}{letter}"
 }
 
 fn padding_flag(format: Format) -> Str fails Feature {

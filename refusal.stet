@@ -20,6 +20,9 @@ pub table Feature | description: Str {
   notation        | "this notation"
   padding         | "this fill or alignment"
   minimum_digits  | "this precision on an integer"
+  sign            | "this sign flag"
+  prefix          | "this number's prefix"
+  grouping        | "this thousands separator"
 }
 
 // The locale is that of the translation at fault, and the offset counts bytes in its text. A fault

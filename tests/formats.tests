@@ -1,4 +1,4 @@
-import placeholders { Refusal }
+import placeholders { Feature, Refusal }
 import ./helpers { alone, texts_of, together }
 
 test "width and precision are carried over in both directions" {
@@ -70,4 +70,60 @@ test "a width from an argument, or a format that its formatter rejects, is refus
 test "a nested or invalid brace format is refused" {
   braces = each(`{0:{1}}`, `{0:{<5}`, `{0:.f}`, `{0:.2d}`, `{0:=5s}`, `{0:.99999999999999999999}`)
   expect alone(braces, :numbered, :named) fails Refusal { reason: :bad_placeholder(_), .. }
+}
+
+test "signs and prefixes are carried over in both directions" {
+  (printf, braces) = each(
+    ("%+d", `{0:+d}`),
+    ("% 06.1f", `{0: 06.1f}`),
+    ("%#06x", `{0:#06x}`),
+    ("%+#-9.0f", `{0:<+#9.0f}`),
+  )
+
+  expect alone(printf, :sequential, :numbered) == braces
+  expect alone(braces, :numbered, :sequential) == printf
+}
+
+test "a brace flag that does nothing is left out for printf" {
+  expect alone(`{0:-d} {1:#d} {2:+}`, :numbered, :sequential) == "%d %d %+d"
+}
+
+test "a brace flag that printf lacks is kept for braces and refused for printf" {
+  (format, feature) = each(
+    (",", Feature.grouping),
+    ("9_.2f", Feature.grouping),
+    ("#o", Feature.prefix),
+    ("+x", Feature.sign),
+  )
+
+  expect alone("\{a:{format}}", :named, :numbered) == "\{0:{format}}"
+  expect alone("\{a:{format}}", :named, :sequential) fails Refusal {
+    reason: :no_equivalent(missing),
+    ..,
+  } and missing == feature
+}
+
+test "a printf flag that braces lack is kept for printf and refused for braces" {
+  (format, feature) = each(
+    ("'d", Feature.grouping),
+    ("'.2u", Feature.grouping),
+    ("#o", Feature.prefix),
+    ("#.2x", Feature.minimum_digits),
+  )
+
+  expect alone("%{format}", :sequential, :numbered_printf) == "%1${format}"
+  expect alone("%{format}", :sequential, :named) fails Refusal {
+    reason: :no_equivalent(missing),
+    ..,
+  } and missing == feature
+}
+
+test "a percent sign that wasn't doubled is refused, unless printf would take it" {
+  expect alone(
+    each("50% off", "50% sure", "50% used", "50% complete"),
+    :sequential,
+    :named,
+  ) fails Refusal { reason: :bad_placeholder(_), offset: 2, .. }
+
+  expect alone("50% done", :sequential, :numbered) == `50{0: d}one`
 }
