@@ -1,0 +1,147 @@
+"""Prints values with C's snprintf and Python's str.format, before and after a conversion."""
+import ctypes
+import itertools
+import unittest
+
+from stet_placeholders import Key, Refusal, Style, Translation, convert
+
+libc = ctypes.CDLL(None)
+
+VALUES = {
+    "text": ["", "ab", "a longer text"],
+    "integer": [0, 7, 65, -42, 1234567],
+    "float": [0.0, 2.5, -0.125, 1234567.891, 1e-7, 3e20],
+}
+
+
+def c_format(template, *values):
+    arguments = [
+        value.encode() if isinstance(value, str)
+        else ctypes.c_double(value) if isinstance(value, float)
+        else ctypes.c_int(value)
+        for value in values
+    ]
+    buffer = ctypes.create_string_buffer(256)
+    size = libc.snprintf(buffer, ctypes.c_size_t(len(buffer)), template.encode(), *arguments)
+    assert 0 <= size < len(buffer), template
+    return buffer.raw[:size].decode()
+
+
+def values_for(printf, takes):
+    """Leaves out the values that README.md says the formatters print differently."""
+    letter = printf[-1]
+    if letter == "c":
+        return [65]
+    if letter in "uoxX":
+        least = 1 if "#" in printf else 0
+        return [value for value in VALUES[takes] if value >= least]
+    return VALUES[takes]
+
+
+def attempt(template, source, target):
+    """Returns the converted template and its argument's type, or None and the refusal's reason."""
+    try:
+        converted = convert(template, [], source, target)
+    except Refusal as refusal:
+        return None, refusal.reason.name
+    return converted.message, converted.arguments[0].takes
+
+
+def printed_by_python(template):
+    """Returns what the template prints for each of the values that it accepts."""
+    printed = {}
+    for value in ["ab", "a longer text", 65, -42, 2.5, 1234567.891]:
+        try:
+            printed[value] = template.format(value)
+        except (ValueError, OverflowError):
+            pass
+    return printed
+
+
+def printf_templates():
+    flags = ["".join(some) for size in range(4) for some in itertools.combinations("-+ #0", size)]
+    parts = itertools.product(flags, ["", "1", "9"], ["", ".", ".1", ".4", ".12"], "scdiuoxXfFeEgG")
+    return ["%" + "".join(part) for part in parts]
+
+
+def brace_templates():
+    parts = itertools.product(
+        ["", "<", ">", "^", "=", " <", "0>", "0=", "*>"],
+        ["", "+", " ", "-"],
+        ["", "#"],
+        ["", "0"],
+        ["", "9"],
+        ["", ",", "_"],
+        ["", ".0", ".3"],
+        ["", *"scdboxXfFeEgG%n"],
+    )
+    return ["{0:" + "".join(part) + "}" for part in parts]
+
+
+class Formatters(unittest.TestCase):
+    def test_printf_formats_print_the_same(self):
+        carried = 0
+        for printf in printf_templates():
+            numbered, takes = attempt(printf, Style.sequential, Style.numbered_printf)
+            if numbered is None:
+                self.assertEqual(takes, "bad_placeholder", printf)
+                continue
+            braces, reason = attempt(printf, Style.sequential, Style.numbered)
+            if braces is None:
+                self.assertEqual(reason, "no_equivalent", printf)
+                self.assertTrue(takes == "integer" and ("." in printf or "#" in printf), printf)
+            for value in values_for(printf, takes):
+                expected = c_format(printf, value)
+                self.assertEqual(c_format(numbered, value), expected, (printf, numbered))
+                if braces is not None:
+                    carried += 1
+                    self.assertEqual(braces.format(value), expected, (printf, braces))
+        self.assertGreater(carried, 10_000)
+
+    def test_brace_formats_are_read_exactly_when_python_accepts_them(self):
+        for braces in brace_templates():
+            expected = printed_by_python(braces)
+            again, _ = attempt(braces, Style.numbered, Style.numbered)
+            self.assertEqual(again is not None, bool(expected), braces)
+            if again is not None:
+                self.assertEqual(printed_by_python(again), expected, (braces, again))
+
+    def test_brace_formats_print_the_same_in_printf(self):
+        carried = 0
+        for braces in brace_templates():
+            printf, takes = attempt(braces, Style.numbered, Style.sequential)
+            if printf is None:
+                continue
+            for value in values_for(printf, takes):
+                carried += 1
+                expected, got = braces.format(value), c_format(printf, value)
+                if takes == "float" and not braces[-2].isalpha():
+                    # printf has no such notation, so only the number that's shown is the same.
+                    self.assertEqual(float(got), float(expected), (braces, printf))
+                else:
+                    self.assertEqual(got, expected, (braces, printf))
+        self.assertGreater(carried, 10_000)
+
+    def test_a_group_prints_the_same_there_and_back(self):
+        texts = ["%s paid %6.2f {%d%%}", "{%3$03d%%} %2$.1f von %1$-6s!"]
+        values = {"user": "Ann", "amount": 12.5, "share": 40}
+        names = {Key.index(at): name for at, name in enumerate(values)}
+        named = convert(texts[0], [Translation("de", texts[1])], Style.sequential, Style.named, names)
+        back = convert(named.message, named.translations, Style.named, Style.numbered_printf)
+        in_order = [values[argument.name] for argument in back.arguments]
+
+        expected = [c_format(text, *values.values()) for text in texts]
+        self.assertEqual([text.format(**values) for text in texts_of(named)], expected)
+        self.assertEqual([c_format(text, *in_order) for text in texts_of(back)], expected)
+
+    def test_a_large_group(self):
+        slots = [f"{{n{at}:5d}} 100% " for at in range(20_000)]
+        translations = [Translation(str(at), "".join(reversed(slots))) for at in range(20)]
+        converted = convert("".join(slots), translations, Style.named, Style.numbered_printf)
+        expected = "".join(f"%{number}$5d 100%% " for number in range(20_000, 0, -1))
+        self.assertEqual(len(converted.arguments), 20_000)
+        self.assertTrue(converted.translations[-1].text == expected)
+
+
+def texts_of(converted):
+    return [converted.message] + [translation.text for translation in converted.translations]
