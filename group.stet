@@ -15,6 +15,33 @@ pub data Group { templates: List<Template>, arguments: List<Argument> }
 
 // Returns the same templates, with the keys that their slots have in the target style.
 pub fn retarget(templates: [Template], to: Style, preferred: Map<Key, Text>) -> Group {
+  claim if succeeds { are_distinct(result.arguments) }
+  claim if succeeds {
+    result.templates.size == templates.size and every at, template in templates {
+      is_retargeted(template, result.templates[at], result.arguments, to)
+    }
+  }
+
+  claim if succeeds {
+    keeps_numbered_order(result.arguments.map(argument => argument.source))
+  }
+
+  claim if succeeds {
+    every argument in result.arguments {
+      if preferred.get(argument.source) is some(name) { argument.name == name }
+    }
+  }
+
+  claim if succeeds {
+    every template in templates {
+      every slot in template.slots {
+        every argument in result.arguments {
+          argument.source != slot.key or types.fits(argument.takes, slot.format.takes())
+        }
+      }
+    }
+  }
+
   keys = list_keys(templates)
   chosen = names.choose(keys, preferred)
   agreed = reconcile_types(templates)
@@ -22,7 +49,8 @@ pub fn retarget(templates: [Template], to: Style, preferred: Map<Key, Text>) -> 
 
   arguments = List.filled_by(keys.size, at => {
     source = keys.key_at(at)
-    takes = if to.is_printf { types.exact(agreed[source]) } else { agreed[source] }
+    open = agreed.get(source) else panic("every listed key has a slot")
+    takes = if to.is_printf { types.exact(open) } else { open }
     Argument { source, name: chosen.key_at(at), takes }
   })
 
@@ -31,6 +59,12 @@ pub fn retarget(templates: [Template], to: Style, preferred: Map<Key, Text>) -> 
 
 // Numbered arguments stay in their order, and named ones are listed as they first appear.
 fn list_keys(templates: [Template]) -> Set<Key> {
+  claim every template in templates {
+    every slot in template.slots { result.has(slot.key) }
+  }
+
+  claim keeps_numbered_order(result.keys())
+
   var seen = Set<Key>()
   for template in templates {
     for slot in template.slots { seen.add(slot.key) }
@@ -47,6 +81,12 @@ fn rank(key: Key) -> Int {
 }
 
 fn reconcile_types(templates: [Template]) -> Map<Key, ArgumentType> {
+  claim if succeeds {
+    every template in templates {
+      every slot in template.slots { is_satisfied(slot, result) }
+    }
+  }
+
   var agreed = Map<Key, ArgumentType>()
   for template in templates {
     for at, slot in template.slots {
@@ -72,6 +112,10 @@ fn check_lengths(templates: [Template]) {
 }
 
 fn relabel(template: Template, keys: Set<Key>, arguments: [Argument], to: Style) -> Template {
+  require keys.size == arguments.size
+  proved require every at, argument in arguments { argument.source == keys.key_at(at) }
+  claim if succeeds { is_retargeted(template, result, arguments, to) }
+
   uses: List<Size> = template.slots.map(slot => {
     keys.position(slot.key) else panic("every slot's key is listed")
   })
@@ -86,4 +130,45 @@ fn relabel(template: Template, keys: Set<Key>, arguments: [Argument], to: Style)
   })
 
   Template { locale: template.locale, slots, ending: template.ending }
+}
+
+// The claims above are written in terms of these definitions.
+
+pub spec fn are_distinct(arguments: [Argument]) -> Bool {
+  every i, a in arguments {
+    every j, b in arguments { i == j or (a.source != b.source and a.name != b.name) }
+  }
+}
+
+spec fn keeps_numbered_order(keys: [Key]) -> Bool {
+  every j in 0..keys.size {
+    every i in 0..j {
+      if keys[i] is :index(earlier) and keys[j] is :index(later) { earlier < later }
+    }
+  }
+}
+
+// Whether a key in the target style refers to the argument that the source called `source`.
+spec fn refers_to(key: Key, source: Key, arguments: [Argument], to: Style) -> Bool {
+  match key {
+    :index(index) => to != :named and index < arguments.size and arguments[index].source == source
+    :name(name) => to == :named
+      and any argument in arguments { argument.name == name and argument.source == source }
+  }
+}
+
+spec fn is_retargeted(before: Template, after: Template, arguments: [Argument], to: Style) -> Bool {
+  after.locale == before.locale
+    and after.ending == before.ending
+    and after.slots.size == before.slots.size
+    and every at, slot in after.slots {
+      slot.before == before.slots[at].before
+        and slot.format == before.slots[at].format
+        and refers_to(slot.key, before.slots[at].key, arguments, to)
+        and (to != :sequential or (slot.key is :index(index) and index == at))
+    }
+}
+
+spec fn is_satisfied(slot: Slot, agreed: Map<Key, ArgumentType>) -> Bool {
+  agreed.get(slot.key) is some(takes) and types.fits(takes, slot.format.takes())
 }

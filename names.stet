@@ -18,6 +18,13 @@ fn is_name_char(char: Char) -> Bool {
 
 // Returns a name for each key, in the same order.
 pub fn choose(keys: Set<Key>, preferred: Map<Key, Text>) -> Set<Text> fails Refusal {
+  claim if succeeds { result.size == keys.size }
+  claim if succeeds {
+    every at in 0..keys.size {
+      if preferred.get(keys.key_at(at)) is some(name) { result.key_at(at) == name }
+    }
+  }
+
   for key, name in preferred {
     // This is often a count from 1, which would also put the other names on the wrong arguments.
     if not keys.has(key) { fail Refusal { reason: :unknown_argument(key) } }

@@ -5,8 +5,21 @@ import ./template { Style }
 // The slot is the first one that can't be written, counted from 0.
 pub data Disorder { slot: Size, reason: Reason }
 
+pub spec fn can_reach(uses: [Size], style: Style) -> Bool {
+  match style {
+    :sequential => every slot, position in uses { position == slot }
+    :numbered_printf => every position in uses {
+      every earlier in 0..position { uses.has(earlier) }
+    }
+    :numbered | :named => true
+  }
+}
+
 // `uses` has the position of each slot's argument in the group's list.
 pub fn find_disorder(uses: [Size], style: Style) -> Disorder? {
+  claim (result is none) == can_reach(uses, style)
+  claim if result is some(disorder) { disorder.slot < uses.size }
+
   match style {
     :sequential => find_out_of_sequence(uses)
     :numbered_printf => find_gap(uses)

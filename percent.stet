@@ -112,7 +112,8 @@ pub fn write(template: Template, style: Style, takes: [ArgumentType]) -> Text fa
   for at, slot in template.slots {
     :index(index) = slot.key else panic("a printf style has no names")
     number = if style == :sequential { "" } else { "{index + 1}$" }
-    specifier = write_format(made_explicit(slot.format, takes[index])) catch missing {
+    exact = takes.get(index) else panic("every slot's argument is listed")
+    specifier = write_format(made_explicit(slot.format, exact)) catch missing {
       fail template.refusal(at, :no_equivalent(missing))
     }
 

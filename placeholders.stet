@@ -3,6 +3,8 @@
 
 pub module
 
+must only panic explicitly
+
 import ./braces
 import ./group
 import ./percent
@@ -36,6 +38,13 @@ export fn convert(
   to: Style,
   names: Map<Key, Text> = Map(),
 ) -> Converted fails Refusal {
+  claim if succeeds { group.are_distinct(result.arguments) }
+  claim if succeeds {
+    result.translations.size == translations.size and every at, translation in translations {
+      result.translations[at].locale == translation.locale
+    }
+  }
+
   var sources: List<Template> = [read(message, none, from)]
   for translation in translations {
     sources.push(read(translation.text, translation.locale, from))

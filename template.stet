@@ -29,5 +29,7 @@ pub data Slot { before: Text, offset: Size, key: Key, format: Format }
 pub data Template { locale: Text?, slots: List<Slot>, ending: Text }
 
 pub fn Template.refusal(self, slot: Size, take reason: Reason) -> Refusal {
+  require slot < @slots.size
+
   Refusal { reason, locale: @locale, offset: @slots[slot].offset }
 }

@@ -10,8 +10,29 @@ pub table ArgumentType | description: Str {
   float                | "a float"
 }
 
+// The claims say what a type means by the values that it allows.
+pub type Value = a_text | an_integer | a_float
+
+pub spec fn allows(takes: ArgumentType, value: Value) -> Bool {
+  match value {
+    :a_text => takes is :anything | :text_or_float | :text
+    :an_integer => takes is :anything | :number | :integer
+    :a_float => takes is :anything | :text_or_float | :number | :float
+  }
+}
+
+pub spec fn fits(narrow: ArgumentType, wide: ArgumentType) -> Bool {
+  [Value.a_text, Value.an_integer, Value.a_float].all(
+    value => not allows(narrow, value) or allows(wide, value)
+  )
+}
+
 // Returns the type of the values that both types allow, or none if there are no such values.
 pub fn reconcile(a: ArgumentType, b: ArgumentType) -> ArgumentType? {
+  claim every value: Value {
+    (result is some(both) and allows(both, value)) == (allows(a, value) and allows(b, value))
+  }
+
   if a == b { return a }
   match (a, b) {
     (:anything, other) | (other, :anything) => other
