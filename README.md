@@ -77,4 +77,6 @@ These are proved for every group that's converted, from the point where its text
 - For the sequential style, each text's slots take the arguments one by one from the first, so nothing is reordered, repeated or skipped. The check of the order refuses a text exactly when the target can't reach its arguments.
 - An argument's type suits the type that each of its slots asks for, and two types conflict only if no value has both.
 
+`convert` is also proved to end on any input.
+
 Reading and writing the texts is only tested. That includes escaping braces and percent signs, working out the type that a format asks for, and carrying over width, precision and flags. Generated groups are compared with a model of what they print, and over 45,000 formats with the real `snprintf` and `str.format` (test/hosts.sh). Four internal lookups are checked at run time, and no other index or sum in this package can fail.

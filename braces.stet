@@ -10,6 +10,8 @@ const brace = ascii_set("\{}")
 pub fn read(text: Str, style: Style) -> Template fails Refusal {
   var scanner = scan.new(text), slots = List<Slot>(), literal = "", is_counting: Bool? = none
   while not scanner.is_at_end() {
+    decreases scanner.remaining()
+
     literal.add(scanner.eat_until_one_of(brace))
     offset = scanner.offset()
     if scanner.eat("\{\{") {

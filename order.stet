@@ -43,6 +43,11 @@ fn find_out_of_sequence(uses: [Size]) -> Disorder? {
 fn find_gap(uses: [Size]) -> Disorder? {
   used = Set.of(uses)
   var first_unused = 0
-  while used.has(first_unused) { first_unused += 1 }
+  while used.has(first_unused) {
+    decreases (uses.max() else 0) - first_unused + 1
+
+    first_unused += 1
+  }
+
   Disorder { slot: try uses.find_where(position => position > first_unused), reason: :skipped }
 }

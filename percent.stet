@@ -15,6 +15,8 @@ const float_digits = 15
 pub fn read(text: Str) -> Template fails Refusal {
   var scanner = scan.new(text), slots = List<Slot>(), literal = "", is_counting: Bool? = none
   while not scanner.is_at_end() {
+    decreases scanner.remaining()
+
     literal.add(scanner.eat_until('%'))
     offset = scanner.offset()
     if scanner.eat("%%") {

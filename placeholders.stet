@@ -38,6 +38,7 @@ export fn convert(
   to: Style,
   names: Map<Key, Text> = Map(),
 ) -> Converted fails Refusal {
+  claim terminates
   claim if succeeds { group.are_distinct(result.arguments) }
   claim if succeeds {
     result.translations.size == translations.size and every at, translation in translations {
