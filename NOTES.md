@@ -23,3 +23,4 @@
 - Length modifiers, as in `%lld`, are kept between the printf styles, where one argument's have to agree. They're dropped for braces.
 - An untyped placeholder with a sign, `#`, `0`, `=` or a thousands separator is taken to be for a number, and one with a precision for text or a float.
 - A flag that C ignores or doesn't define for its letter, as in `%05s` or "50% off", is refused. So is a brace format that Python rejects for every value.
+- "50% done" in a printf style is read as printf reads it, with the placeholder `% d`.

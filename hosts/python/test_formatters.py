@@ -126,7 +126,8 @@ class Formatters(unittest.TestCase):
         texts = ["%s paid %6.2f {%d%%}", "{%3$03d%%} %2$.1f von %1$-6s!"]
         values = {"user": "Ann", "amount": 12.5, "share": 40}
         names = {Key.index(at): name for at, name in enumerate(values)}
-        named = convert(texts[0], [Translation("de", texts[1])], Style.sequential, Style.named, names)
+        german = Translation("de", texts[1])
+        named = convert(texts[0], [german], Style.sequential, Style.named, names)
         back = convert(named.message, named.translations, Style.named, Style.numbered_printf)
         in_order = [values[argument.name] for argument in back.arguments]
 
