@@ -1,4 +1,4 @@
-import placeholders { Converted, Key, Refusal, Style, Translation, convert }
+import placeholders { Converted, Key, Reason, Refusal, Style, Translation, convert }
 import ./helpers { texts_of }
 
 fn with_names(message: Str, from: Style, take names: List<(Key, Text)>) -> Converted {
@@ -51,4 +51,28 @@ test "names that count from 1 are refused" {
     (:index(1), "a"),
     (:index(2), "b"),
   ]) fails Refusal { reason: :unknown_argument(:index(2)), locale: none, offset: none }
+}
+
+test "preferred names are returned whatever the styles are" {
+  (message, from, key) = each(
+    ("%s", Style.sequential, Key.index(0)),
+    ("%1$s", Style.numbered_printf, Key.index(0)),
+    (`{0}`, Style.numbered, Key.index(0)),
+    (`{a}`, Style.named, Key.name("a")),
+  )
+
+  converted = convert(message, [], from, each(Style.all), Map.of_pairs([(key, "user")]))
+  expect converted.arguments.map(argument => argument.name) == ["user"]
+}
+
+test "preferred names are checked whatever the target is" {
+  (index, name, expected) = each(
+    (Size(2), "a", Reason.unknown_argument(:index(2))),
+    (Size(0), "a b", Reason.bad_name("a b")),
+    (Size(0), "arg1", Reason.duplicate_name("arg1")),
+  )
+
+  names: Map<Key, Text> = Map.of_pairs([(:index(index), name)])
+  expect convert("%s %s", [], :sequential, each(Style.all), names) fails Refusal { reason, .. }
+    and reason == expected
 }

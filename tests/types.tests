@@ -46,7 +46,7 @@ test "length modifiers are kept for printf, where they have to agree" {
   expect alone("%lld %zu %Lf %ls", :sequential, :numbered_printf) == "%1$lld %2$zu %3$Lf %4$ls"
   expect texts_of(together(["%f", "%lf"], :sequential, :sequential)) == ["%f", "%f"]
   expect texts_of(together(["%d", "%ld"], :sequential, :numbered)) == [`{0:d}`, `{0:d}`]
-  expect together(["%d", "%ld"], :sequential, :numbered_printf) fails Refusal {
+  expect together(["%d", "%ld"], :sequential, each(:sequential, :numbered_printf)) fails Refusal {
     reason: :length_conflict(:index(0)),
     locale: "t1",
     ..,
