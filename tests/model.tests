@@ -1,11 +1,31 @@
 // Generates groups, and checks what their converted texts print. Nothing here uses the package's
 // own readers or writers.
-import placeholders { Argument, Converted, Key, Reason, Refusal, Style, Translation, convert }
-import printf
+import placeholders { ArgumentType, Converted, Key, Reason, Refusal, Style, Translation, convert }
+import ./formatters { Value }
 import ./helpers { texts_of }
 
 type Index = Int where 0 <= it < 4
-type Piece = slot(Index) | percent | open | close | letter | digit | dollar | accent
+type Piece = slot(Index, Shape) | percent | open | close | letter | digit | dollar | accent
+
+// A slot's format in each kind of source. The two in a row needn't mean the same.
+table Shape | in_printf: Str | in_braces: Str {
+  plain     | "s"            | ""
+  wide      | "6s"           | "6"
+  aligned   | "-6s"          | ">6"
+  cut       | "6.2s"         | ".2"
+  text      | ".12s"         | "s"
+  integer   | "d"            | "d"
+  left      | "-5d"          | "<5d"
+  zeros     | "05d"          | "05"
+  signed    | "+d"           | "+"
+  hex       | "12x"          | "12x"
+  long      | "ld"           | "+05.3"
+  float     | "f"            | "f"
+  money     | "8.2f"         | "8.2f"
+  native    | ".3d"          | "^7"  // The other formatter has no equivalent of these.
+}
+
+type Kind = text | integer | float
 
 // A text that's bare leaves out its numbers, as in "%s" and "{}", if its style can.
 data Source { pieces: List<Piece>, is_bare: Bool = false }
@@ -25,24 +45,32 @@ data Case { texts: List<Source>, from: Style, to: Style, preferred: Map<Index, N
 const names = ["d", "c", "b", "a"]
 
 table literal(piece: Piece) -> Str {
-  :slot(_) => ""
-  :percent => "%"
-  :open    => `{`
-  :close   => `}`
-  :letter  => "s"
-  :digit   => "1"
-  :dollar  => "$"
-  :accent  => "é"
+  :slot(_, _) => ""
+  :percent    => "%"
+  :open       => `{`
+  :close      => `}`
+  :letter     => "s"
+  :digit      => "1"
+  :dollar     => "$"
+  :accent     => "é"
 }
 
 fn is_printf(style: Style) -> Bool { style is :sequential | :numbered_printf }
 
+fn placeholder(label: Str, shape: Shape, style: Style) -> Text {
+  if is_printf(style) { return "%{label}{shape.in_printf}" }
+  if shape == :plain { "\{{label}}" } else { "\{{label}:{shape.in_braces}}" }
+}
+
+fn label_of(index: Index, is_bare: Bool, style: Style) -> Text {
+  if style == :named { return names[index] }
+  if is_bare { "" } else if is_printf(style) { "{index + 1}$" } else { "{index}" }
+}
+
 fn source_text(source: Source, style: Style) -> Text {
   source.pieces
     .map(piece => match piece {
-      :slot(index) if style == :named => "\{{names[index]}}"
-      :slot(_) if source.is_bare => if is_printf(style) { "%s" } else { "\{}" }
-      :slot(index) => if is_printf(style) { "%{index + 1}$s" } else { "\{{index}}" }
+      :slot(index, shape) => placeholder(label_of(index, source.is_bare, style), shape, style)
       :percent if is_printf(style) => "%%"
       :open | :close if not is_printf(style) => literal(piece).repeat(2)
       else => "{literal(piece)}"
@@ -54,12 +82,14 @@ fn source_text(source: Source, style: Style) -> Text {
 fn bare(pieces: [Piece]) -> Source {
   var counted = List<Piece>(), next = 0
   for piece in pieces {
-    if piece is not :slot(_) {
+    :slot(_, shape) = piece else {
       counted.push(piece)
-    } else if Index.of(next) is some(index) {
-      counted.push(:slot(index))
-      next += 1
+      continue
     }
+
+    index = Index.of(next) else continue
+    counted.push(:slot(index, shape))
+    next += 1
   }
 
   Source { pieces: counted, is_bare: true }
@@ -69,46 +99,57 @@ fn source_key(index: Index, style: Style) -> Key {
   if style == :named { :name(names[index]) } else { :index(index) }
 }
 
-// The value that callers pass for an argument shows which one it is.
-fn value_of(source: Key) -> Text { "<{source}>" }
+fn is_meant_for(shape: Shape, style: Style, kind: Kind) -> Bool {
+  specifier = if is_printf(style) { shape.in_printf } else { shape.in_braces }
+  match (specifier.bytes.last() else 0, kind) {
+    ('s', _) => kind == :text
+    ('d' | 'x', _) => kind == :integer
+    ('f', _) => kind == :float
+    (_, :text) => not specifier.starts_with("+") and not specifier.starts_with("0")
+    (_, :integer) => not specifier.has('.')
+    (_, :float) => true
+  }
+}
 
-fn meaning(pieces: [Piece], style: Style) -> Text {
+table kinds_of(takes: ArgumentType) -> List<Kind> {
+  :anything      => [:text, :integer, :float]
+  :number        => [:integer, :float]
+  :text_or_float => [:text, :float]
+  :text          => [:text]
+  :integer       => [:integer]
+  :float         => [:float]
+}
+
+// The value that callers pass for an argument shows which one it is, even when it's cut short.
+fn value_of(index: Index, kind: Kind) -> Value {
+  match kind {
+    :text => :text("<{index}>")
+    :integer => :integer(40 + index)
+    :float => :float(F64(index) + 0.5)
+  }
+}
+
+// What a source text prints, worked out a piece at a time.
+fn meaning(pieces: [Piece], style: Style, values: Map<Index, Value>) -> Text {
   pieces
     .map(piece => {
-      if piece is :slot(index) { value_of(source_key(index, style)) } else { "{literal(piece)}" }
+      :slot(index, shape) = piece else return "{literal(piece)}"
+      value = values.get(index) else panic("every slot has a value")
+      printed(placeholder("", shape, style), style, [("", value)])
     })
     .join("")
 }
 
-fn printed(text: Str, style: Style, arguments: [Argument]) -> Text {
+fn printed(text: Str, style: Style, passed: [(Text, Value)]) -> Text {
   if is_printf(style) {
-    values = arguments.map(argument => value_of(argument.source))
-    return printf.format(text, values.map(value => printf.Arg.text(value)))
+    return formatters.by_printf(text, passed.map(each => each.1))
   }
 
-  var tokens: List<(Text, Text)> = [(`{{`, `{`), (`}}`, `}`)]
-  for at, argument in arguments {
-    label = if style == :named { argument.name } else { "{at}" }
-    tokens.push(("\{{label}}", value_of(argument.source)))
-  }
-
-  var rest = text, output = ""
-  while not rest.is_empty() {
-    if tokens.first_where(token => rest.starts_with(token.0)) is some((token, value)) {
-      output.add(value)
-      rest = rest[token.size..]
-    } else {
-      char = rest.next_char() else break
-      expect char is not '{' | '}'
-      output.push_char(char)
-    }
-  }
-
-  output
+  formatters.by_braces(text, Map.of_pairs(copy passed))
 }
 
 fn indexes_in(source: Source) -> List<Index> {
-  source.pieces.filter_map(piece => if piece is :slot(index) { some(index) } else { none })
+  source.pieces.filter_map(piece => if piece is :slot(index, _) { some(index) } else { none })
 }
 
 fn Case.order(self) -> List<Index> {
@@ -131,14 +172,49 @@ fn Case.can_reach(self, source: Source) -> Bool {
   }
 }
 
-type Fault = unknown_argument | bad_name | duplicate_name | disorder
+// The shapes of one argument's slots in the first few texts.
+fn Case.shapes(self, index: Index, text_count: Int) -> List<Shape> {
+  @texts[..text_count].flat_map(source => source.pieces).filter_map(piece => {
+    if piece is :slot(used, shape) and used == index { some(shape) } else { none }
+  })
+}
+
+fn Case.kinds_for(self, shapes: [Shape]) -> List<Kind> {
+  Kind.all.filter(kind => shapes.all(shape => is_meant_for(shape, @from, kind)))
+}
+
+// printf needs one kind, and takes the first.
+fn Case.kinds(self, index: Index) -> List<Kind> {
+  kinds = @kinds_for(@shapes(index, @texts.size))
+  if is_printf(@to) { copy kinds.first_items(1) } else { kinds }
+}
+
+fn Case.lengths_agree(self, shapes: [Shape]) -> Bool {
+  not (is_printf(@from)
+    and is_printf(@to)
+    and 0 < shapes.count(each => each == :long) < shapes.size)
+}
+
+// Returns the position of the first text that makes some argument's shapes disagree.
+fn Case.find_conflict(self, agree: fn([Shape]) -> Bool) -> Int? {
+  for at in 0..@texts.size {
+    if @order().any(index => not agree(@shapes(index, at + 1))) { return at }
+  }
+
+  none
+}
+
+type Fault = unknown_argument | bad_name | duplicate_name | types | lengths | disorder | format
 
 fn fault_of(reason: Reason) -> Fault? {
   match reason {
     :unknown_argument(_) => :unknown_argument
     :bad_name(_) => :bad_name
     :duplicate_name(_) => :duplicate_name
+    :type_conflict(_, _, _) => :types
+    :length_conflict(_) => :lengths
     :reordered | :repeated | :skipped => :disorder
+    :no_equivalent(_) => :format
     else => none
   }
 }
@@ -152,7 +228,11 @@ fn Case.first_fault(self) -> (Fault, Int?)? {
   }
 
   if Set.of(order.map(index => @name(index))).size < order.size { return (:duplicate_name, none) }
-  (:disorder, try @texts.find_where(source => not @can_reach(source)))
+  if @find_conflict(shapes => not @kinds_for(shapes).is_empty()) is some(at) { return (:types, at) }
+  if @find_conflict(shapes => @lengths_agree(shapes)) is some(at) { return (:lengths, at) }
+  if @texts.find_where(source => not @can_reach(source)) is some(at) { return (:disorder, at) }
+  if is_printf(@from) == is_printf(@to) { return none }
+  (:format, try @find_conflict(shapes => not shapes.has(:native)))
 }
 
 fn Case.convert(self) -> Converted {
@@ -179,9 +259,43 @@ fn Case.check(self) {
     == @order().map(index => (source_key(index, @from), @name(index)))
   expect converted.translations.size == @texts.size - 1
   for at, translation in converted.translations { expect translation.locale == "{at + 1}" }
-  for at, text in texts_of(converted) {
-    expect printed(text, @to, converted.arguments) == meaning(@texts[at].pieces, @from)
+  expect converted.arguments.map(argument => kinds_of(argument.takes))
+    == @order().map(index => @kinds(index))
+
+  // An argument whose type is open gets each kind of value in turn.
+  for turn in 0..Kind.all.size {
+    values = Map.of(@order(), index => {
+      kinds = @kinds(index)
+      (index, value_of(index, kinds[turn % kinds.size]))
+    })
+
+    passed = List.filled_by(values.size, at => {
+      (if @to == :named { converted.arguments[at].name } else { "{at}" }, values.values()[at])
+    })
+
+    for at, text in texts_of(converted) {
+      expect printed(text, @to, passed) == meaning(@texts[at].pieces, @from, values)
+    }
   }
+}
+
+// Random shapes seldom agree, so this gives a slot that conflicts its argument's first shape.
+// It also leaves out the shape that can't be carried over.
+fn Case.without_conflicts(self) -> Case {
+  var case = self, seen = Map<Index, List<Shape>>()
+  for edit source in case.texts {
+    for edit piece in source.pieces {
+      :slot(index, shape) = piece else continue
+      edit shapes = seen.get_or_insert(index, [])
+      wanted: Shape = if shape == :native { :plain } else { shape }
+      agrees = not @kinds_for(shapes + [wanted]).is_empty() and @lengths_agree(shapes + [wanted])
+      chosen = if agrees { wanted } else { shapes[0] }
+      shapes.push(chosen)
+      piece = :slot(index, chosen)
+    }
+  }
+
+  case
 }
 
 type Draft = numbered(List<Piece>) | bare(List<Piece>)
@@ -201,8 +315,10 @@ test "a group prints what it did, or is refused for its first fault" (
   preferred: Map<Index, Name>,
 ) {
   texts = ([message] + translations).map(source_of)
-  Case { texts, from, to }.check()
-  Case { texts, from, to, preferred }.check()
+  for case in [Case { texts, from, to }, Case { texts, from, to, preferred }] {
+    case.check()
+    case.without_conflicts().check()
+  }
 }
 
 fn every_text(pieces: [Piece], max_size: Int) -> List<List<Piece>> {
@@ -218,7 +334,7 @@ fn every_text(pieces: [Piece], max_size: Int) -> List<List<Piece>> {
 test "so does every pair of texts with up to three slots" {
   from = each(Style.all)
   to = each(Style.all)
-  texts = every_text([:slot(0), :slot(1), :slot(2)], 3)
+  texts = every_text([:slot(0, :plain), :slot(1, :plain), :slot(2, :plain)], 3)
   for message in texts {
     for pieces in texts {
       Case { texts: [Source { pieces: message }, Source { pieces }], from, to }.check()
@@ -227,10 +343,22 @@ test "so does every pair of texts with up to three slots" {
   }
 }
 
+test "so does every pair of shapes for one argument, in one text or in two" {
+  from = each(Style.all)
+  to = each(Style.all)
+  for first in Shape.all {
+    for second in Shape.all {
+      texts = [bare([:slot(0, first)]), Source { pieces: [:digit, :slot(0, second), :dollar] }]
+      Case { texts, from, to }.check()
+      Case { texts: [Source { pieces: [:slot(0, first), :slot(0, second)] }], from, to }.check()
+    }
+  }
+}
+
 test "so does every short mix of braces, percent signs and a slot" {
   from = each(Style.all)
   to = each(Style.all)
-  for message in every_text([:slot(0), :percent, :open, :close, :letter, :digit], 4) {
+  for message in every_text([:slot(0, :plain), :percent, :open, :close, :letter, :digit], 4) {
     Case { texts: [Source { pieces: message }], from, to }.check()
     Case { texts: [bare(message)], from, to }.check()
   }
@@ -239,7 +367,7 @@ test "so does every short mix of braces, percent signs and a slot" {
 test "so does every choice of names for two arguments and one that's unused" {
   from = each(Style.all)
   to = each(Style.all)
-  texts = [bare([:slot(0), :slot(1)]), Source { pieces: [:slot(0)] }]
+  texts = [bare([:slot(0, :plain), :slot(1, :plain)]), Source { pieces: [:slot(0, :plain)] }]
   choices: List<Name?> = [none] + Name.all.map(name => some(name))
   for first in choices {
     for second in choices {
