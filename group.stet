@@ -1,8 +1,10 @@
 // Builds one list of arguments for a message and its translations, and points every slot at it.
+part proofs/group
+
 import ./names
 import ./order
 import ./template { Key, Slot, Style, Template }
-import ./types { ArgumentType }
+import ./types { ArgumentType, Value }
 
 // An argument's number in the converted templates is its position in the list.
 pub data Argument {
@@ -23,12 +25,13 @@ pub fn retarget(templates: [Template], to: Style, preferred: Map<Key, Text>) -> 
   }
 
   claim if succeeds {
-    keeps_numbered_order(result.arguments.map(argument => argument.source))
+    is_key_list(result.arguments.map(argument => argument.source), templates)
   }
 
   claim if succeeds {
     every argument in result.arguments {
-      if preferred.get(argument.source) is some(name) { argument.name == name }
+      argument.name == names.name_for(argument.source, preferred)
+        and is_type_for(argument.takes, argument.source, templates, to)
     }
   }
 
@@ -59,18 +62,30 @@ pub fn retarget(templates: [Template], to: Style, preferred: Map<Key, Text>) -> 
 
 // Numbered arguments stay in their order, and named ones are listed as they first appear.
 fn list_keys(templates: [Template]) -> Set<Key> {
-  claim every template in templates {
-    every slot in template.slots { result.has(slot.key) }
-  }
-
-  claim keeps_numbered_order(result.keys())
+  claim is_key_list(result.keys(), templates)
 
   var seen = Set<Key>()
-  for template in templates {
-    for slot in template.slots { seen.add(slot.key) }
+  for done, template in templates {
+    invariant are_first_uses(seen.keys(), uses_in(templates[..done]))
+
+    for at, slot in template.slots {
+      spec uses = uses_in(templates[..done]) + keys_of(template)[..at]
+
+      invariant are_first_uses(seen.keys(), uses)
+
+      spec before = seen.keys()
+      seen.add(slot.key)
+      proof one_more_use(before, uses, slot.key, seen.keys())
+      prove uses + [slot.key] == uses_in(templates[..done]) + keys_of(template)[..at + 1]
+    }
   }
 
-  Set.of(seen.keys().sorted_by(rank))
+  sorted = seen.keys().sorted_by(rank)
+  proof first_uses_are_used(seen.keys(), templates)
+  proof sorting_lists_keys(seen.keys(), sorted, uses_in(templates))
+  keys = Set.of(sorted)
+  prove keys.keys() == sorted
+  keys
 }
 
 fn rank(key: Key) -> Int {
@@ -84,6 +99,14 @@ fn reconcile_types(templates: [Template]) -> Map<Key, ArgumentType> {
   claim if succeeds {
     every template in templates {
       every slot in template.slots { is_satisfied(slot, result) }
+    }
+  }
+
+  claim if succeeds {
+    every key, takes in result {
+      every value: Value {
+        if suits(value, key, templates) { types.allows(takes, value) }
+      }
     }
   }
 
@@ -137,6 +160,67 @@ fn relabel(template: Template, keys: Set<Key>, arguments: [Argument], to: Style)
 pub spec fn are_distinct(arguments: [Argument]) -> Bool {
   every i, a in arguments {
     every j, b in arguments { i == j or (a.source != b.source and a.name != b.name) }
+  }
+}
+
+// Whether these are just the keys that the slots use, in the order that callers must pass them.
+pub spec fn is_key_list(keys: [Key], templates: [Template]) -> Bool {
+  (every template in templates {
+    every slot in template.slots { keys.has(slot.key) }
+  })
+    and (every key in keys { is_used(key, templates) })
+    and keeps_numbered_order(keys)
+    and keeps_named_order(keys, uses_in(templates))
+}
+
+pub spec fn is_used(key: Key, templates: [Template]) -> Bool {
+  any template in templates {
+    any slot in template.slots { slot.key == key }
+  }
+}
+
+// The key of every slot, from the start of the message to the end of the last translation.
+spec fn uses_in(templates: [Template]) -> [Key] { templates.flat_map(keys_of) }
+
+spec fn keys_of(template: Template) -> [Key] { template.slots.map(slot => slot.key) }
+
+spec fn first_use(key: Key, uses: [Key]) -> Int { uses.find(key) else uses.size }
+
+spec fn keeps_named_order(keys: [Key], uses: [Key]) -> Bool {
+  every j in 0..keys.size {
+    every i in 0..j {
+      if keys[i] is :name(_) and keys[j] is :name(_) {
+        first_use(keys[i], uses) < first_use(keys[j], uses)
+      }
+    }
+  }
+}
+
+// Whether all of an argument's slots can print a value.
+spec fn suits(value: Value, key: Key, templates: [Template]) -> Bool {
+  every template in templates {
+    every slot in template.slots { slot.key != key or types.allows(slot.format.takes(), value) }
+  }
+}
+
+// Braces take every value that suits the slots. printf takes one kind, which is the first that
+// does.
+pub spec fn is_type_for(takes: ArgumentType, key: Key, templates: [Template], to: Style) -> Bool {
+  text = suits(:a_text, key, templates)
+  integer = suits(:an_integer, key, templates)
+  float = suits(:a_float, key, templates)
+  if to.is_printf {
+    if text {
+      takes == :text
+    } else if integer {
+      takes == :integer
+    } else {
+      float and takes == :float
+    }
+  } else {
+    types.allows(takes, :a_text) == text
+      and types.allows(takes, :an_integer) == integer
+      and types.allows(takes, :a_float) == float
   }
 }
 

@@ -20,9 +20,7 @@ fn is_name_char(char: Char) -> Bool {
 pub fn choose(keys: Set<Key>, preferred: Map<Key, Text>) -> Set<Text> fails Refusal {
   claim if succeeds { result.size == keys.size }
   claim if succeeds {
-    every at in 0..keys.size {
-      if preferred.get(keys.key_at(at)) is some(name) { result.key_at(at) == name }
-    }
+    every at in 0..keys.size { result.key_at(at) == name_for(keys.key_at(at), preferred) }
   }
 
   for key, name in preferred {
@@ -44,6 +42,15 @@ pub fn choose(keys: Set<Key>, preferred: Map<Key, Text>) -> Set<Text> fails Refu
 fn default_name(key: Key) -> Text {
   match key {
     :index(index) => "arg{index}"
+    :name(name) => name
+  }
+}
+
+// An argument has the name that's preferred for it, or else its own, or else one from its index.
+pub spec fn name_for(key: Key, preferred: Map<Key, Text>) -> [u8] {
+  if preferred.get(key) is some(name) { return name }
+  match key {
+    :index(index) => "arg".bytes + signed_decimal(index)
     :name(name) => name
   }
 }
