@@ -45,6 +45,8 @@ pub fn retarget(templates: [Template], to: Style, preferred: Map<Key, Text>) -> 
     }
   }
 
+  claim succeeds == can_retarget(templates, list_keys(templates).keys(), to, preferred)
+
   keys = list_keys(templates)
   chosen = names.choose(keys, preferred)
   agreed = reconcile_types(templates)
@@ -110,6 +112,8 @@ fn reconcile_types(templates: [Template]) -> Map<Key, ArgumentType> {
     }
   }
 
+  claim succeeds == types_agree(templates)
+
   var agreed = Map<Key, ArgumentType>()
   for template in templates {
     for at, slot in template.slots {
@@ -124,12 +128,24 @@ fn reconcile_types(templates: [Template]) -> Map<Key, ArgumentType> {
 }
 
 fn check_lengths(templates: [Template]) {
+  claim succeeds == lengths_agree(templates)
+
   var lengths = Map<Key, Text>()
   for template in templates {
+    invariant every key, length in lengths { has_slot_of_length(key, length, templates) }
+
     for at, slot in template.slots {
+      invariant every key, length in lengths { has_slot_of_length(key, length, templates) }
+
       if lengths.get_or_insert(slot.key, slot.format.length) != slot.format.length {
         fail template.refusal(at, :length_conflict(slot.key))
       }
+    }
+  }
+
+  prove every template in templates {
+    every slot in template.slots {
+      lengths.get(slot.key) is some(length) and length == slot.format.length
     }
   }
 }
@@ -138,6 +154,7 @@ fn relabel(template: Template, keys: Set<Key>, arguments: [Argument], to: Style)
   require keys.size == arguments.size
   proved require every at, argument in arguments { argument.source == keys.key_at(at) }
   claim if succeeds { is_retargeted(template, result, arguments, to) }
+  claim succeeds == can_reach(template, keys.keys(), to)
 
   uses: List<Size> = template.slots.map(slot => {
     keys.position(slot.key) else panic("every slot's key is listed")
@@ -251,6 +268,58 @@ spec fn is_retargeted(before: Template, after: Template, arguments: [Argument], 
         and refers_to(slot.key, before.slots[at].key, arguments, to)
         and (to != :sequential or (slot.key is :index(index) and index == at))
     }
+}
+
+// Whether a group has none of the faults that it's refused for. `keys` lists its arguments.
+pub spec fn can_retarget(
+  templates: [Template],
+  keys: [Key],
+  to: Style,
+  preferred: Map<Key, Text>,
+) -> Bool {
+  names.can_name(keys, preferred)
+    and types_agree(templates)
+    and (not to.is_printf or lengths_agree(templates))
+    and every template in templates { can_reach(template, keys, to) }
+}
+
+spec fn types_agree(templates: [Template]) -> Bool {
+  every template in templates {
+    every slot in template.slots {
+      suits(:a_text, slot.key, templates)
+        or suits(:an_integer, slot.key, templates)
+        or suits(:a_float, slot.key, templates)
+    }
+  }
+}
+
+spec fn lengths_agree(templates: [Template]) -> Bool {
+  every template in templates {
+    every slot in template.slots { has_length(slot.key, slot.format.length, templates) }
+  }
+}
+
+spec fn has_length(key: Key, length: Str, templates: [Template]) -> Bool {
+  every template in templates {
+    every slot in template.slots { slot.key != key or slot.format.length == length }
+  }
+}
+
+// The sequential style takes the arguments one by one, and the other printf style can't skip one.
+pub spec fn can_reach(template: Template, keys: [Key], to: Style) -> Bool {
+  match to {
+    :sequential => every at, slot in template.slots { at < keys.size and slot.key == keys[at] }
+    :numbered_printf => every later in 0..keys.size {
+      every earlier in 0..later {
+        has_slot(template, keys[earlier]) or not has_slot(template, keys[later])
+      }
+    }
+    :numbered | :named => true
+  }
+}
+
+spec fn has_slot(template: Template, key: Key) -> Bool {
+  any slot in template.slots { slot.key == key }
 }
 
 spec fn is_satisfied(slot: Slot, agreed: Map<Key, ArgumentType>) -> Bool {

@@ -18,12 +18,17 @@ fn is_name_char(char: Char) -> Bool {
 
 // Returns a name for each key, in the same order.
 pub fn choose(keys: Set<Key>, preferred: Map<Key, Text>) -> Set<Text> fails Refusal {
+  claim succeeds == can_name(keys.keys(), preferred)
   claim if succeeds { result.size == keys.size }
   claim if succeeds {
     every at in 0..keys.size { result.key_at(at) == name_for(keys.key_at(at), preferred) }
   }
 
   for key, name in preferred {
+    invariant every done, its_name in preferred {
+      _rest.has(done) or (keys.has(done) and is_name(its_name))
+    }
+
     // This is often a count from 1, which would also put the other names on the wrong arguments.
     if not keys.has(key) { fail Refusal { reason: :unknown_argument(key) } }
     if not is_name(name) { fail Refusal { reason: :bad_name(name) } }
@@ -31,6 +36,10 @@ pub fn choose(keys: Set<Key>, preferred: Map<Key, Text>) -> Set<Text> fails Refu
 
   var chosen = Set<Text>()
   for at in 0..keys.size {
+    invariant chosen.size == at and every done in 0..at {
+      chosen.key_at(done) == name_for(keys.key_at(done), preferred)
+    }
+
     key = keys.key_at(at)
     name = preferred.get(key) else default_name(key)
     if not chosen.add(name) { fail Refusal { reason: :duplicate_name(name) } }
@@ -52,5 +61,13 @@ pub spec fn name_for(key: Key, preferred: Map<Key, Text>) -> [u8] {
   match key {
     :index(index) => "arg".bytes + signed_decimal(index)
     :name(name) => name
+  }
+}
+
+// Whether each preferred name is a name, and is for an argument, and no two arguments would share
+// one.
+pub spec fn can_name(keys: [Key], preferred: Map<Key, Text>) -> Bool {
+  (every key, name in preferred { keys.has(key) and is_name(name) }) and every j in 0..keys.size {
+    every i in 0..j { name_for(keys[i], preferred) != name_for(keys[j], preferred) }
   }
 }

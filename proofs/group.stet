@@ -62,3 +62,9 @@ proof fn sorting_lists_keys(keys: [Key], sorted: [Key], uses: [Key]) {
     tied_items_kept_order(sorted, keys, i, j, (a, b) => rank(a) < rank(b))
   }
 }
+
+spec fn has_slot_of_length(key: Key, length: Str, templates: [Template]) -> Bool {
+  any template in templates {
+    any slot in template.slots { slot.key == key and slot.format.length == length }
+  }
+}
