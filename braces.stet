@@ -2,24 +2,44 @@
 import scan { Scanner }
 import ./formats { Align, Format, Notation, Sign }
 import ./names
+import ./outline
 import ./refusal { Feature, Refusal }
 import ./template { Key, Slot, Style, Template }
 
 const brace = ascii_set("\{}")
 
 pub fn read(text: Str, style: Style) -> Template fails Refusal {
+  proved require not style.is_printf
+  claim if succeeds { outline.is_read_as(text, style, result) }
+
   var scanner = scan.new(text), slots = List<Slot>(), literal = "", is_counting: Bool? = none
+  spec var found = outline.empty()
   while not scanner.is_at_end() {
     decreases scanner.remaining()
+    invariant outline.of(text, style) == outline.continued(found, scanner.rest, style)
+    invariant found.ending == literal and outline.are_read_as(found.placeholders, style, slots)
 
-    literal.add(scanner.eat_until_one_of(brace))
+    spec ahead = scanner.rest
+    plain = scanner.eat_until_one_of(brace)
+    literal.add(plain)
+    prove ahead == plain.bytes + scanner.rest.bytes
+    proof outline.passes_plain(found, plain, scanner.rest, style)
+    spec found = found.with_literal(plain)
+    spec start = scanner.rest
     offset = scanner.offset()
     if scanner.eat("\{\{") {
       literal.push('{')
+      prove start == ['{', '{'] + scanner.rest.bytes
+      proof outline.passes_doubled(found, '{', scanner.rest, style)
+      spec found = found.with_literal(['{'])
     } else if scanner.eat("}}") {
       literal.push('}')
+      prove start == ['}', '}'] + scanner.rest.bytes
+      proof outline.passes_doubled(found, '}', scanner.rest, style)
+      spec found = found.with_literal(['}'])
     } else if scanner.eat("\{") {
-      (label, specifier) = scanner.eat_until('}').cut(':')
+      inside = scanner.eat_until('}')
+      (label, specifier) = inside.cut(':')
       if not scanner.eat("}") { fail Refusal { reason: :stray_brace, offset } }
       (some(key), some(format)) = (
         read_key(label, style, slots.size),
@@ -28,6 +48,13 @@ pub fn read(text: Str, style: Style) -> Template fails Refusal {
 
       if is_counting == (not label.is_empty()) { fail Refusal { reason: :mixed_numbering, offset } }
       is_counting = label.is_empty()
+      spec placeholder = ['{'] + inside.bytes + ['}']
+      prove start == placeholder + scanner.rest.bytes
+      prove outline.is_placeholder(placeholder, style)
+      prove placeholder[1..placeholder.size - 1] == inside
+      prove outline.is_slot(placeholder, slots.size, style, key)
+      proof outline.passes_placeholder(found, placeholder, scanner.rest, style)
+      spec found = found.with_placeholder(placeholder)
       slots.push(Slot { before: replace(edit literal, ""), offset, key, format })
     } else if scanner.eat("}") {
       fail Refusal { reason: :stray_brace, offset }
@@ -39,6 +66,11 @@ pub fn read(text: Str, style: Style) -> Template fails Refusal {
 
 // In the numbered style, "{}" takes the next argument.
 fn read_key(label: Str, style: Style, next: Size) -> Key? {
+  proved require not style.is_printf
+  claim if result is some(key) {
+    outline.refers_to(label, next, style, key) and not label.has('{')
+  }
+
   if style == :named {
     return if names.is_name(label) { :name(label) } else { none }
   }
@@ -49,6 +81,8 @@ fn read_key(label: Str, style: Style, next: Size) -> Key? {
 
 // Reads "[[fill]align][sign][#][0][width][grouping][.precision][letter]".
 fn read_format(specifier: Str) -> Format? {
+  claim if result is not none { not specifier.has('{') }
+
   // A brace would begin a nested placeholder, which takes its width from another argument.
   if specifier.has('{') { return none }
 

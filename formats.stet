@@ -1,5 +1,6 @@
 // How a slot prints its value, and what that asks of the value's type.
 import scan { Scanner }
+import ./outline
 import ./types { ArgumentType }
 
 // Each notation has its letter in printf, unless printf lacks it, and its letter in braces. Where
@@ -83,6 +84,10 @@ const digits = ascii_set("0123456789")
 
 // Reads a width or a precision. It's 0 if there are no digits, and none if it's too large to hold.
 pub fn read_size(edit scanner: Scanner) -> Size? {
+  spec run = outline.leading_digits(old scanner.rest)
+  claim old scanner.rest == run + scanner.rest.bytes
+  claim if result is some(size) { size == value_of_digits(run, 10) }
+
   number = scanner.eat_while(digits)
   if number.is_empty() { 0 } else { Size.of(try number.to_int()) }
 }

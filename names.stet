@@ -1,16 +1,30 @@
 // Chooses the name of each argument.
+part proofs/names
+
 import unicode
 import ./refusal { Refusal }
 import ./template { Key }
 
 // A name can't begin with a digit, since it could be taken for a number.
 pub fn is_name(text: Str) -> Bool {
+  claim if result { can_be_label(text) }
+
   first = text.chars.first() else return false
+  prove if text.chars.all(is_name_char) { can_be_label(text) } by {
+    prove every char in text.chars { is_name_char(char) }
+    prove every char in text.chars { char is not '{' | '}' | ':' }
+    prove every at in 0..text.size { text[at] is not '{' | '}' | ':' } by {
+      if text[at] < 128 { ascii_is_a_char(text, at) }
+    }
+  }
+
   (first == '_' or unicode.is_letter(first)) and text.chars.all(is_name_char)
 }
 
 // Words in scripts such as Devanagari need marks as well as letters.
 fn is_name_char(char: Char) -> Bool {
+  claim if char is '{' | '}' | ':' { not result }
+
   char is '_' | '-'
     or unicode.is_letter(char)
     or unicode.category(char) is :decimal_number | :nonspacing_mark | :spacing_mark
@@ -70,4 +84,9 @@ pub spec fn can_name(keys: [Key], preferred: Map<Key, Text>) -> Bool {
   (every key, name in preferred { keys.has(key) and is_name(name) }) and every j in 0..keys.size {
     every i in 0..j { name_for(keys[i], preferred) != name_for(keys[j], preferred) }
   }
+}
+
+// Whether a name can stand between braces without ending its placeholder or starting a format.
+pub spec fn can_be_label(name: [u8]) -> Bool {
+  name.size > 0 and every byte in name { byte is not '{' | '}' | ':' }
 }

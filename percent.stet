@@ -1,6 +1,9 @@
 // Reads and writes the templates of C's printf, such as "%s" and "%1$s".
+part proofs/percent
+
 import scan { Scanner }
 import ./formats { Align, Format, Notation }
+import ./outline
 import ./refusal { Feature, Refusal }
 import ./template { Slot, Style, Template }
 import ./types { ArgumentType }
@@ -12,23 +15,48 @@ const length_letters = ascii_set("hljztqL")
 const float_digits = 15
 
 // Both printf styles are read alike, since "%2$s" is how a translator reorders "%s %s".
-pub fn read(text: Str) -> Template fails Refusal {
+pub fn read(text: Str, style: Style) -> Template fails Refusal {
+  proved require style.is_printf
+  claim if succeeds { outline.is_read_as(text, style, result) }
+
   var scanner = scan.new(text), slots = List<Slot>(), literal = "", is_counting: Bool? = none
+  spec var found = outline.empty()
   while not scanner.is_at_end() {
     decreases scanner.remaining()
+    invariant outline.of(text, style) == outline.continued(found, scanner.rest, style)
+    invariant found.ending == literal and outline.are_read_as(found.placeholders, style, slots)
 
-    literal.add(scanner.eat_until('%'))
+    spec ahead = scanner.rest
+    plain = scanner.eat_until('%')
+    literal.add(plain)
+    prove ahead == plain.bytes + scanner.rest.bytes
+    proof outline.passes_plain(found, plain, scanner.rest, style)
+    spec found = found.with_literal(plain)
+    spec start = scanner.rest
     offset = scanner.offset()
     if scanner.eat("%%") {
       literal.push('%')
+      prove start == ['%', '%'] + scanner.rest.bytes
+      proof outline.passes_doubled(found, '%', scanner.rest, style)
+      spec found = found.with_literal(['%'])
     } else if scanner.eat("%") {
+      spec from_label = scanner.rest
       index = read_index(edit scanner)
+      spec from_specifier = scanner.rest
       format = read_format(edit scanner)
         else fail Refusal { reason: :bad_placeholder(scanner.text_since(offset)), offset }
 
       if is_counting == (index is not none) { fail Refusal { reason: :mixed_numbering, offset } }
       is_counting = index is none
       key = index else slots.size
+      spec label = eaten(from_label, from_specifier)
+      spec specifier = eaten(from_specifier, scanner.rest)
+      spec placeholder = ['%'] + label + specifier
+      prove start == placeholder + scanner.rest.bytes
+      proof joins(label, specifier, style)
+      prove outline.is_slot(placeholder, slots.size, style, :index(key))
+      proof outline.passes_placeholder(found, placeholder, scanner.rest, style)
+      spec found = found.with_placeholder(placeholder)
       slots.push(Slot { before: replace(edit literal, ""), offset, key: :index(key), format })
     }
   }
@@ -38,6 +66,14 @@ pub fn read(text: Str) -> Template fails Refusal {
 
 // Reads a number such as "2$", which counts from 1. If there isn't one, nothing is consumed.
 fn read_index(edit scanner: Scanner) -> Size? {
+  spec label = outline.leading_digits(old scanner.rest)
+  claim if result is some(index) {
+    old scanner.rest == label + ['$'] + scanner.rest.bytes
+      and value_of_digits(label, 10) == index + 1
+  } else {
+    scanner.rest == old scanner.rest
+  }
+
   var ahead = scanner
   index = try Size.of((try formats.read_size(edit ahead)) - 1)
   if not ahead.eat("$") { return none }
@@ -47,12 +83,33 @@ fn read_index(edit scanner: Scanner) -> Size? {
 
 // Reads "[flags][width][.precision][length]letter".
 fn read_format(edit scanner: Scanner) -> Format? {
+  claim if result is not none {
+    old scanner.rest == eaten(old scanner.rest, scanner.rest) + scanner.rest.bytes
+      and is_specifier(eaten(old scanner.rest, scanner.rest))
+  }
+
   flags = scanner.eat_while(flag_symbols)
+  spec from_width = scanner.rest
   width = try formats.read_size(edit scanner)
+  spec from_precision = scanner.rest
   precision: Size? = if scanner.eat(".") { try formats.read_size(edit scanner) } else { none }
+  spec from_length = scanner.rest
   length = scanner.eat_while(length_letters)
+  spec from_letter = scanner.rest
   letter = "{try scanner.next()}"
   notation = try Notation.all.first_where(notation => notation.in_printf == letter)
+  spec width_digits = outline.leading_digits(from_width)
+  spec point = eaten(from_precision, from_length)
+  prove old scanner.rest == flags.bytes + from_width.bytes
+  prove from_precision == point + from_length.bytes
+  prove are_modifiers(point)
+  prove from_length == length.bytes + from_letter.bytes
+  prove letter.size == 1 and outline.is_closing(letter[0], :sequential)
+  prove from_letter == letter.bytes + scanner.rest.bytes
+  spec modifiers = flags.bytes + width_digits + point + length.bytes
+  prove are_modifiers(modifiers)
+  prove old scanner.rest == modifiers + letter.bytes + scanner.rest.bytes
+  prove eaten(old scanner.rest, scanner.rest) == modifiers + letter.bytes
   if not allows_length(notation, length)
       or not flags.bytes.all(flag => allows_flag(notation, flag)) {
     return none

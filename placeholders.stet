@@ -68,7 +68,7 @@ export fn convert(
 
 fn read(text: Str, take locale: Text?, style: Style) -> Template fails Refusal {
   parsed = (if style.is_printf {
-    percent.read(text)
+    percent.read(text, style)
   } else {
     braces.read(text, style)
   }) catch fault {

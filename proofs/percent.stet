@@ -1,0 +1,30 @@
+part of percent
+
+// This is a number with its dollar sign, such as "2$".
+spec fn is_number(label: [u8]) -> Bool {
+  label.size > 1 and outline.are_digits(label[..label.size - 1]) and label[label.size - 1] == '$'
+}
+
+spec fn are_modifiers(bytes: [u8]) -> Bool {
+  every byte in bytes { outline.is_modifier(byte) and byte != '$' }
+}
+
+spec fn is_specifier(bytes: [u8]) -> Bool {
+  bytes.size > 0
+    and are_modifiers(bytes[..bytes.size - 1])
+    and outline.is_closing(bytes[bytes.size - 1], :sequential)
+}
+
+proof fn joins(label: [u8], specifier: [u8], style: Style) {
+  require style.is_printf, label.size == 0 or is_number(label), is_specifier(specifier)
+  claim outline.is_placeholder(['%'] + label + specifier, style)
+  claim outline.split(['%'] + label + specifier, style)
+    == (label[..max(label.size - 1, 0)], specifier)
+
+  prove (['%'] + label + specifier)[1..] == label + specifier
+  prove not specifier.has('$')
+  prove if label.size > 0 { (label + specifier).find('$') == label.size - 1 }
+}
+
+// What a scanner consumed, given what it had left before and after.
+spec fn eaten(before: [u8], after: [u8]) -> [u8] { before[..max(before.size - after.size, 0)] }
