@@ -1,4 +1,6 @@
 // Reads and writes the templates of Python's str.format, such as "{0}" and "{name}".
+part proofs/braces
+
 import scan { Scanner }
 import ./formats { Align, Format, Notation, Sign }
 import ./names
@@ -10,7 +12,9 @@ const brace = ascii_set("\{}")
 
 pub fn read(text: Str, style: Style) -> Template fails Refusal {
   proved require not style.is_printf
-  claim if succeeds { outline.is_read_as(text, style, result) }
+  claim if succeeds {
+    outline.is_read_as(text, style, result) and result.is_safe_to_write()
+  }
 
   var scanner = scan.new(text), slots = List<Slot>(), literal = "", is_counting: Bool? = none
   spec var found = outline.empty()
@@ -18,6 +22,9 @@ pub fn read(text: Str, style: Style) -> Template fails Refusal {
     decreases scanner.remaining()
     invariant outline.of(text, style) == outline.continued(found, scanner.rest, style)
     invariant found.ending == literal and outline.are_read_as(found.placeholders, style, slots)
+    invariant every slot in slots {
+      slot.format.is_safe_to_write() and slot.key.is_safe_to_write()
+    }
 
     spec ahead = scanner.rest
     plain = scanner.eat_until_one_of(brace)
@@ -68,7 +75,7 @@ pub fn read(text: Str, style: Style) -> Template fails Refusal {
 fn read_key(label: Str, style: Style, next: Size) -> Key? {
   proved require not style.is_printf
   claim if result is some(key) {
-    outline.refers_to(label, next, style, key) and not label.has('{')
+    outline.refers_to(label, next, style, key) and not label.has('{') and key.is_safe_to_write()
   }
 
   if style == :named {
@@ -81,6 +88,7 @@ fn read_key(label: Str, style: Style, next: Size) -> Key? {
 
 // Reads "[[fill]align][sign][#][0][width][grouping][.precision][letter]".
 fn read_format(specifier: Str) -> Format? {
+  claim if result is some(format) and not specifier.has('}') { format.is_safe_to_write() }
   claim if result is not none { not specifier.has('{') }
 
   // A brace would begin a nested placeholder, which takes its width from another argument.
@@ -139,17 +147,32 @@ fn is_valid(format: Format) -> Bool {
   }
 }
 
-pub fn write(template: Template) -> Text fails Refusal {
+pub fn write(template: Template, style: Style) -> Text fails Refusal {
+  proved require not style.is_printf and template.is_safe_to_write()
+  claim if succeeds { outline.is_written_as(template, style, result) }
+
   var text = ""
+  spec var written = outline.empty()
   for at, slot in template.slots {
+    invariant outline.of(text, style) == written and written.ending == []
+    invariant outline.are_written_as(template.slots[..at], style, written.placeholders)
+
     specifier = write_format(without_minimum_digits(slot.format)) catch missing {
       fail template.refusal(at, :no_equivalent(missing))
     }
 
     colon = if specifier.is_empty() { "" } else { ":" }
+    spec label = outline.label_for(slot.key, style)
+    spec placeholder = joined(label, specifier)
+    spec earlier = text
+    proof joins(label, specifier, style)
+    proof outline.adds_slot(text, written, slot.before, placeholder, style)
+    spec written = written.with_literal(slot.before).with_placeholder(placeholder)
     text.add("{escape(slot.before)}\{{slot.key}{colon}{specifier}}")
+    prove text == earlier.bytes + outline.escaped(slot.before, style) + placeholder
   }
 
+  proof outline.adds_ending(text, written, template.ending, style)
   text + escape(template.ending)
 }
 
@@ -165,6 +188,8 @@ fn without_minimum_digits(format: Format) -> Format fails Feature {
 }
 
 fn write_format(format: Format) -> Text fails Feature {
+  claim if succeeds and format.is_safe_to_write() { has_no_braces(result) }
+
   if format.has_octal_zero { fail Feature.prefix }
   grouping = match format.grouping {
     none => ""
@@ -182,4 +207,12 @@ fn write_format(format: Format) -> Text fails Feature {
   "{flags}{format.width_text()}{grouping}{format.precision_text()}{format.notation.in_braces}"
 }
 
-fn escape(literal: Str) -> Text { literal.replace("\{", "\{\{").replace("}", "}}") }
+fn escape(literal: Str) -> Text {
+  claim result == outline.escaped(literal, :named) and result == outline.escaped(literal, :numbered)
+
+  proof outline.replacing_doubles(literal, '{')
+  proof outline.replacing_doubles(outline.doubled(literal, '{'), '}')
+  proof outline.doubling_escapes(literal, :named)
+  proof outline.doubling_escapes(literal, :numbered)
+  literal.replace("\{", "\{\{").replace("}", "}}")
+}

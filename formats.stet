@@ -100,3 +100,9 @@ pub fn Format.width_text(self) -> Text {
 pub fn Format.precision_text(self) -> Text {
   if @precision is some(precision) { ".{precision}" } else { "" }
 }
+
+// The writers copy a fill and a length modifier as they are, so neither may end a placeholder.
+pub spec fn Format.is_safe_to_write(self) -> Bool {
+  @fill is not some('{' | '}')
+    and every byte in @length.bytes { byte is 'h' | 'l' | 'j' | 'z' | 't' | 'q' | 'L' }
+}

@@ -45,6 +45,10 @@ pub fn retarget(templates: [Template], to: Style, preferred: Map<Key, Text>) -> 
     }
   }
 
+  claim if succeeds and every template in templates { template.is_safe_to_write() } {
+    every template in result.templates { template.is_safe_to_write() }
+  }
+
   claim succeeds == can_retarget(templates, list_keys(templates).keys(), to, preferred)
 
   keys = list_keys(templates)
@@ -58,6 +62,15 @@ pub fn retarget(templates: [Template], to: Style, preferred: Map<Key, Text>) -> 
     takes = if to.is_printf { types.exact(open) } else { open }
     Argument { source, name: chosen.key_at(at), takes }
   })
+
+  prove if every template in templates { template.is_safe_to_write() } {
+    every argument in arguments { names.can_be_label(argument.name) }
+  } by {
+    prove every argument in arguments { argument.source.is_safe_to_write() }
+    prove every argument in arguments { names.can_be_label(argument.name) } by {
+      names.name_is_a_label(argument.source, keys.keys(), preferred)
+    }
+  }
 
   Group { templates: templates.map(template => relabel(template, keys, arguments, to)), arguments }
 }
@@ -155,6 +168,11 @@ fn relabel(template: Template, keys: Set<Key>, arguments: [Argument], to: Style)
   proved require every at, argument in arguments { argument.source == keys.key_at(at) }
   claim if succeeds { is_retargeted(template, result, arguments, to) }
   claim succeeds == can_reach(template, keys.keys(), to)
+  claim if succeeds
+      and template.is_safe_to_write()
+      and every argument in arguments { names.can_be_label(argument.name) } {
+    result.is_safe_to_write()
+  }
 
   uses: List<Size> = template.slots.map(slot => {
     keys.position(slot.key) else panic("every slot's key is listed")

@@ -101,6 +101,7 @@ pub spec fn refers_to(label: [u8], position: Int, style: Style, key: Key) -> Boo
 
 // Whether the template has the text's literal bytes and the keys of its placeholders.
 pub spec fn is_read_as(text: [u8], style: Style, template: Template) -> Bool {
+  opaque
   of(text, style) is some(outline)
     and outline.ending == template.ending
     and are_read_as(outline.placeholders, style, template.slots)
@@ -114,7 +115,36 @@ pub spec fn are_read_as(placeholders: [Placeholder], style: Style, slots: [Slot]
 
 pub spec fn is_slot(placeholder: [u8], position: Int, style: Style, key: Key) -> Bool {
   opaque
-  refers_to(split(placeholder, style).0, position, style, key)
+  refers_to(label_of(placeholder, style), position, style, key)
+}
+
+// The one label that a style is written with. The sequential style has none.
+pub spec fn label_for(key: Key, style: Style) -> [u8] {
+  match key {
+    :name(name) => name
+    :index(index) if style == :numbered_printf => decimal(index + 1)
+    :index(index) => if style == :sequential { [] } else { decimal(index) }
+  }
+}
+
+// Whether the text has the template's literal bytes, and a placeholder for each of its slots.
+pub spec fn is_written_as(template: Template, style: Style, text: [u8]) -> Bool {
+  opaque
+  of(text, style) is some(outline)
+    and outline.ending == template.ending
+    and are_written_as(template.slots, style, outline.placeholders)
+}
+
+pub spec fn are_written_as(slots: [Slot], style: Style, placeholders: [Placeholder]) -> Bool {
+  placeholders.size == slots.size and every at, slot in slots {
+    placeholders[at].before == slot.before
+      and label_of(placeholders[at].text, style) == label_for(slot.key, style)
+  }
+}
+
+pub spec fn label_of(placeholder: [u8], style: Style) -> [u8] {
+  opaque
+  split(placeholder, style).0
 }
 
 pub spec fn are_digits(bytes: [u8]) -> Bool {

@@ -17,7 +17,9 @@ const float_digits = 15
 // Both printf styles are read alike, since "%2$s" is how a translator reorders "%s %s".
 pub fn read(text: Str, style: Style) -> Template fails Refusal {
   proved require style.is_printf
-  claim if succeeds { outline.is_read_as(text, style, result) }
+  claim if succeeds {
+    outline.is_read_as(text, style, result) and result.is_safe_to_write()
+  }
 
   var scanner = scan.new(text), slots = List<Slot>(), literal = "", is_counting: Bool? = none
   spec var found = outline.empty()
@@ -25,6 +27,9 @@ pub fn read(text: Str, style: Style) -> Template fails Refusal {
     decreases scanner.remaining()
     invariant outline.of(text, style) == outline.continued(found, scanner.rest, style)
     invariant found.ending == literal and outline.are_read_as(found.placeholders, style, slots)
+    invariant every slot in slots {
+      slot.format.is_safe_to_write() and slot.key.is_safe_to_write()
+    }
 
     spec ahead = scanner.rest
     plain = scanner.eat_until('%')
@@ -83,6 +88,7 @@ fn read_index(edit scanner: Scanner) -> Size? {
 
 // Reads "[flags][width][.precision][length]letter".
 fn read_format(edit scanner: Scanner) -> Format? {
+  claim if result is some(format) { format.is_safe_to_write() }
   claim if result is not none {
     old scanner.rest == eaten(old scanner.rest, scanner.rest) + scanner.rest.bytes
       and is_specifier(eaten(old scanner.rest, scanner.rest))
@@ -167,8 +173,15 @@ fn allows_length(notation: Notation, length: Str) -> Bool {
 
 // `takes` has the exact type of each argument.
 pub fn write(template: Template, style: Style, takes: [ArgumentType]) -> Text fails Refusal {
+  proved require style.is_printf and template.is_safe_to_write()
+  claim if succeeds { outline.is_written_as(template, style, result) }
+
   var text = ""
+  spec var written = outline.empty()
   for at, slot in template.slots {
+    invariant outline.of(text, style) == written and written.ending == []
+    invariant outline.are_written_as(template.slots[..at], style, written.placeholders)
+
     :index(index) = slot.key else panic("a printf style has no names")
     number = if style == :sequential { "" } else { "{index + 1}$" }
     exact = takes.get(index) else panic("every slot's argument is listed")
@@ -176,9 +189,17 @@ pub fn write(template: Template, style: Style, takes: [ArgumentType]) -> Text fa
       fail template.refusal(at, :no_equivalent(missing))
     }
 
+    spec placeholder = ['%'] + number.bytes + specifier.bytes
+    spec earlier = text
+    prove number.bytes[..max(number.size - 1, 0)] == outline.label_for(slot.key, style)
+    proof joins(number, specifier, style)
+    proof outline.adds_slot(text, written, slot.before, placeholder, style)
+    spec written = written.with_literal(slot.before).with_placeholder(placeholder)
     text.add("{escape(slot.before)}%{number}{specifier}")
+    prove text == earlier.bytes + outline.escaped(slot.before, style) + placeholder
   }
 
+  proof outline.adds_ending(text, written, template.ending, style)
   text + escape(template.ending)
 }
 
@@ -195,6 +216,8 @@ fn made_explicit(format: Format, takes: ArgumentType) -> Format {
 }
 
 fn write_format(format: Format) -> Text fails Feature {
+  claim if succeeds and format.is_safe_to_write() { is_specifier(result) }
+
   letter = format.notation.in_printf else fail Feature.notation
   var flags = ""
   if format.sign is some(sign) and sign != :minus_only {
@@ -234,4 +257,12 @@ fn default_align(format: Format) -> Align {
   if format.has_zero_flag { :after_sign } else { :right }
 }
 
-fn escape(literal: Str) -> Text { literal.replace("%", "%%") }
+fn escape(literal: Str) -> Text {
+  claim result == outline.escaped(literal, :sequential)
+    and result == outline.escaped(literal, :numbered_printf)
+
+  proof outline.replacing_doubles(literal, '%')
+  proof outline.doubling_escapes(literal, :sequential)
+  proof outline.doubling_escapes(literal, :numbered_printf)
+  literal.replace("%", "%%")
+}

@@ -6,7 +6,8 @@ pub module
 must only panic explicitly
 
 import ./braces
-import ./group
+import ./group { Group }
+import ./outline
 import ./percent
 import ./refusal
 import ./template { Template }
@@ -46,17 +47,8 @@ export fn convert(
     }
   }
 
-  var sources: List<Template> = [read(message, none, from)]
-  for translation in translations {
-    sources.push(read(translation.text, translation.locale, from))
-  }
-
-  converted = group.retarget(sources, to, names)
-  takes = converted.arguments.map(argument => argument.takes)
-  texts = converted.templates.map(each => {
-    if to.is_printf { percent.write(each, to, takes) } else { braces.write(each) }
-  })
-
+  converted = group.retarget(read_all(message, translations, from), to, names)
+  texts = write_all(converted, to)
   Converted {
     message: texts[0],
     translations: List.filled_by(translations.size, at => {
@@ -66,7 +58,34 @@ export fn convert(
   }
 }
 
+// The message comes first, and then the translations in their order.
+fn read_all(message: Str, translations: [Translation], style: Style) -> List<Template>
+    fails Refusal {
+  claim if succeeds {
+    result.size == translations.size + 1
+      and outline.is_read_as(message, style, result[0])
+      and every at, translation in translations {
+        outline.is_read_as(translation.text, style, result[at + 1])
+      }
+  }
+
+  claim if succeeds {
+    every each in result { each.is_safe_to_write() }
+  }
+
+  var sources: List<Template> = [read(message, none, style)]
+  for translation in translations {
+    sources.push(read(translation.text, translation.locale, style))
+  }
+
+  sources
+}
+
 fn read(text: Str, take locale: Text?, style: Style) -> Template fails Refusal {
+  claim if succeeds {
+    outline.is_read_as(text, style, result) and result.is_safe_to_write()
+  }
+
   parsed = (if style.is_printf {
     percent.read(text, style)
   } else {
@@ -76,4 +95,17 @@ fn read(text: Str, take locale: Text?, style: Style) -> Template fails Refusal {
   }
 
   Template { ..parsed, locale }
+}
+
+fn write_all(converted: Group, style: Style) -> List<Text> fails Refusal {
+  proved require every each in converted.templates { each.is_safe_to_write() }
+  claim if succeeds {
+    result.size == converted.templates.size
+      and every at, each in converted.templates { outline.is_written_as(each, style, result[at]) }
+  }
+
+  takes = converted.arguments.map(argument => argument.takes)
+  converted.templates.map(each => {
+    if style.is_printf { percent.write(each, style, takes) } else { braces.write(each, style) }
+  })
 }

@@ -1,5 +1,6 @@
 // A template that has been taken apart, in a form that belongs to no style.
 import ./formats { Format }
+import ./names
 import ./refusal { Reason, Refusal }
 
 pub table Style   | is_printf: Bool {
@@ -32,4 +33,16 @@ pub fn Template.refusal(self, slot: Size, take reason: Reason) -> Refusal {
   require slot < @slots.size
 
   Refusal { reason, locale: @locale, offset: @slots[slot].offset }
+}
+
+// Whether nothing that a writer copies into a placeholder could end it early.
+pub spec fn Template.is_safe_to_write(self) -> Bool {
+  opaque
+  every slot in @slots {
+    slot.format.is_safe_to_write() and slot.key.is_safe_to_write()
+  }
+}
+
+pub spec fn Key.is_safe_to_write(self) -> Bool {
+  self is not :name(_) or (self is :name(name) and names.can_be_label(name))
 }

@@ -16,3 +16,8 @@ proof fn ascii_is_a_char(text: Str, at: Int) {
     prove chars[1..] == rest.chars.remaining()
   }
 }
+
+pub proof fn name_is_a_label(key: Key, keys: [Key], preferred: Map<Key, Text>) {
+  require can_name(keys, preferred), key.is_safe_to_write()
+  claim can_be_label(name_for(key, preferred))
+}
