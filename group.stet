@@ -17,21 +17,10 @@ pub data Group { templates: List<Template>, arguments: List<Argument> }
 
 // Returns the same templates, with the keys that their slots have in the target style.
 pub fn retarget(templates: [Template], to: Style, preferred: Map<Key, Text>) -> Group {
-  claim if succeeds { are_distinct(result.arguments) }
+  claim if succeeds { is_argument_list(result.arguments, templates, to, preferred) }
   claim if succeeds {
     result.templates.size == templates.size and every at, template in templates {
       is_retargeted(template, result.templates[at], result.arguments, to)
-    }
-  }
-
-  claim if succeeds {
-    is_key_list(result.arguments.map(argument => argument.source), templates)
-  }
-
-  claim if succeeds {
-    every argument in result.arguments {
-      argument.name == names.name_for(argument.source, preferred)
-        and is_type_for(argument.takes, argument.source, templates, to)
     }
   }
 
@@ -62,6 +51,20 @@ pub fn retarget(templates: [Template], to: Style, preferred: Map<Key, Text>) -> 
     takes = if to.is_printf { types.exact(open) } else { open }
     Argument { source, name: chosen.key_at(at), takes }
   })
+
+  // These steps only make the proof quicker.
+  prove are_distinct(arguments) by {
+    prove every at, argument in arguments {
+      argument.source == keys.key_at(at) and argument.name == chosen.key_at(at)
+    }
+  }
+
+  prove arguments.map(argument => argument.source) == keys.keys()
+  prove every argument in arguments {
+    is_type_for(argument.takes, argument.source, templates, to)
+  } by {
+    agreed_type_is_exact(agreed, argument.source, templates, to)
+  }
 
   prove if every template in templates { template.is_safe_to_write() } {
     every argument in arguments { names.can_be_label(argument.name) }
@@ -192,14 +195,29 @@ fn relabel(template: Template, keys: Set<Key>, arguments: [Argument], to: Style)
 
 // The claims above are written in terms of these definitions.
 
-pub spec fn are_distinct(arguments: [Argument]) -> Bool {
+pub spec fn is_argument_list(
+  arguments: [Argument],
+  templates: [Template],
+  to: Style,
+  preferred: Map<Key, Text>,
+) -> Bool {
+  are_distinct(arguments)
+    and is_key_list(arguments.map(argument => argument.source), templates)
+    and every argument in arguments {
+      argument.name == names.name_for(argument.source, preferred)
+        and is_type_for(argument.takes, argument.source, templates, to)
+    }
+}
+
+spec fn are_distinct(arguments: [Argument]) -> Bool {
   every i, a in arguments {
     every j, b in arguments { i == j or (a.source != b.source and a.name != b.name) }
   }
 }
 
 // Whether these are just the keys that the slots use, in the order that callers must pass them.
-pub spec fn is_key_list(keys: [Key], templates: [Template]) -> Bool {
+spec fn is_key_list(keys: [Key], templates: [Template]) -> Bool {
+  opaque
   (every template in templates {
     every slot in template.slots { keys.has(slot.key) }
   })
@@ -208,7 +226,7 @@ pub spec fn is_key_list(keys: [Key], templates: [Template]) -> Bool {
     and keeps_named_order(keys, uses_in(templates))
 }
 
-pub spec fn is_used(key: Key, templates: [Template]) -> Bool {
+spec fn is_used(key: Key, templates: [Template]) -> Bool {
   any template in templates {
     any slot in template.slots { slot.key == key }
   }
@@ -240,7 +258,8 @@ spec fn suits(value: Value, key: Key, templates: [Template]) -> Bool {
 
 // Braces take every value that suits the slots. printf takes one kind, which is the first that
 // does.
-pub spec fn is_type_for(takes: ArgumentType, key: Key, templates: [Template], to: Style) -> Bool {
+spec fn is_type_for(takes: ArgumentType, key: Key, templates: [Template], to: Style) -> Bool {
+  opaque
   text = suits(:a_text, key, templates)
   integer = suits(:an_integer, key, templates)
   float = suits(:a_float, key, templates)
@@ -276,7 +295,12 @@ spec fn refers_to(key: Key, source: Key, arguments: [Argument], to: Style) -> Bo
   }
 }
 
-spec fn is_retargeted(before: Template, after: Template, arguments: [Argument], to: Style) -> Bool {
+pub spec fn is_retargeted(
+  before: Template,
+  after: Template,
+  arguments: [Argument],
+  to: Style,
+) -> Bool {
   after.locale == before.locale
     and after.ending == before.ending
     and after.slots.size == before.slots.size
@@ -302,6 +326,7 @@ pub spec fn can_retarget(
 }
 
 spec fn types_agree(templates: [Template]) -> Bool {
+  opaque
   every template in templates {
     every slot in template.slots {
       suits(:a_text, slot.key, templates)
@@ -312,6 +337,7 @@ spec fn types_agree(templates: [Template]) -> Bool {
 }
 
 spec fn lengths_agree(templates: [Template]) -> Bool {
+  opaque
   every template in templates {
     every slot in template.slots { has_length(slot.key, slot.format.length, templates) }
   }
@@ -324,7 +350,7 @@ spec fn has_length(key: Key, length: Str, templates: [Template]) -> Bool {
 }
 
 // The sequential style takes the arguments one by one, and the other printf style can't skip one.
-pub spec fn can_reach(template: Template, keys: [Key], to: Style) -> Bool {
+spec fn can_reach(template: Template, keys: [Key], to: Style) -> Bool {
   match to {
     :sequential => every at, slot in template.slots { at < keys.size and slot.key == keys[at] }
     :numbered_printf => every later in 0..keys.size {

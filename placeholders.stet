@@ -5,6 +5,8 @@ pub module
 
 must only panic explicitly
 
+part proofs/placeholders
+
 import ./braces
 import ./group { Group }
 import ./outline
@@ -40,15 +42,47 @@ export fn convert(
   names: Map<Key, Text> = Map(),
 ) -> Converted fails Refusal {
   claim terminates
-  claim if succeeds { group.are_distinct(result.arguments) }
+  claim if succeeds {
+    is_converted(message, from, result.message, to, result.arguments)
+  }
+
   claim if succeeds {
     result.translations.size == translations.size and every at, translation in translations {
       result.translations[at].locale == translation.locale
+        and is_converted(translation.text, from, result.translations[at].text, to, result.arguments)
     }
   }
 
-  converted = group.retarget(read_all(message, translations, from), to, names)
+  claim if succeeds {
+    group.is_argument_list(result.arguments, read_all(message, translations, from), to, names)
+  }
+
+  sources = read_all(message, translations, from)
+  converted = group.retarget(sources, to, names)
   texts = write_all(converted, to)
+  proof steps_convert(
+    message,
+    from,
+    sources[0],
+    converted.templates[0],
+    texts[0],
+    to,
+    converted.arguments,
+  )
+  prove every at, translation in translations {
+    is_converted(translation.text, from, texts[at + 1], to, converted.arguments)
+  } by {
+    steps_convert(
+      translation.text,
+      from,
+      sources[at + 1],
+      converted.templates[at + 1],
+      texts[at + 1],
+      to,
+      converted.arguments,
+    )
+  }
+
   Converted {
     message: texts[0],
     translations: List.filled_by(translations.size, at => {
@@ -108,4 +142,44 @@ fn write_all(converted: Group, style: Style) -> List<Text> fails Refusal {
   converted.templates.map(each => {
     if style.is_printf { percent.write(each, style, takes) } else { braces.write(each, style) }
   })
+}
+
+// The claims of `convert` are written in terms of these definitions.
+
+// Whether two texts print the same literal bytes, and the same arguments between them.
+spec fn is_converted(
+  source: [u8],
+  from: Style,
+  text: [u8],
+  to: Style,
+  arguments: [Argument],
+) -> Bool {
+  opaque
+  before = outline.of(source, from) else return false
+  after = outline.of(text, to) else return false
+  after.ending == before.ending
+    and after.placeholders.size == before.placeholders.size
+    and every at, placeholder in before.placeholders {
+      after.placeholders[at].before == placeholder.before and any number, argument in arguments {
+        outline.is_slot(placeholder.text, at, from, argument.source)
+          and takes_argument(after.placeholders[at].text, at, to, number, argument.name)
+      }
+    }
+}
+
+// Whether a placeholder is how the style asks for the argument with this number and name.
+spec fn takes_argument(
+  placeholder: [u8],
+  position: Int,
+  to: Style,
+  number: Int,
+  name: Str,
+) -> Bool {
+  label = outline.label_of(placeholder, to)
+  match to {
+    :sequential => label.size == 0 and position == number
+    :numbered_printf => label == signed_decimal(number + 1)
+    :numbered => label == signed_decimal(number)
+    :named => label == name
+  }
 }
