@@ -6,6 +6,7 @@ import ./formats { Align, Format, Notation, Sign }
 import ./names
 import ./outline
 import ./refusal { Feature, Refusal }
+import ./specifiers { Pieces, eaten }
 import ./template { Key, Slot, Style, Template }
 
 const brace = ascii_set("\{}")
@@ -60,6 +61,7 @@ pub fn read(text: Str, style: Style) -> Template fails Refusal {
       prove outline.is_placeholder(placeholder, style)
       prove placeholder[1..placeholder.size - 1] == inside
       prove outline.is_slot(placeholder, slots.size, style, key)
+      prove specifiers.is_read_as(placeholder, style, format)
       proof outline.passes_placeholder(found, placeholder, scanner.rest, style)
       spec found = found.with_placeholder(placeholder)
       slots.push(Slot { before: replace(edit literal, ""), offset, key, format })
@@ -90,6 +92,9 @@ fn read_key(label: Str, style: Style, next: Size) -> Key? {
 fn read_format(specifier: Str) -> Format? {
   claim if result is some(format) and not specifier.has('}') { format.is_safe_to_write() }
   claim if result is not none { not specifier.has('{') }
+  claim if result is some(format) {
+    specifiers.parse(specifier).is_of(format, :named) and specifiers.is_native(format, :named)
+  }
 
   // A brace would begin a nested placeholder, which takes its width from another argument.
   if specifier.has('{') { return none }
@@ -97,37 +102,84 @@ fn read_format(specifier: Str) -> Format? {
   var scanner = scan.new(specifier), format = Format {}
   if specifier.chars.get(1) is some(second) and align_of(second) is not none {
     format.fill = scanner.next()
+    proof second_char_is_next(specifier, scanner.rest)
+    prove scanner.peek() == second
   }
 
+  spec from_align = scanner.rest
+  prove specifier == eaten(specifier, from_align) + from_align.bytes
   format.align = read_align(edit scanner)
+  spec from_flags = scanner.rest
+  spec padding = eaten(specifier, from_flags)
+  prove specifier == padding + from_flags.bytes
+  prove padding.size == 0 or specifiers.is_alignment(padding[padding.size - 1])
   format.sign = read_sign(edit scanner)
   format.is_alternate = scanner.eat("#")
   format.has_zero_flag = scanner.eat("0")
+  spec from_width = scanner.rest
+  spec flags = eaten(from_flags, from_width)
+  prove from_flags == flags + from_width.bytes and specifiers.are_flags(flags)
   format.width = try formats.read_size(edit scanner)
+  spec from_grouping = scanner.rest
   if scanner.eat(",") {
     format.grouping = :comma
   } else if scanner.eat("_") {
     format.grouping = :underscore
   }
 
+  spec from_precision = scanner.rest
+  spec grouping = eaten(from_grouping, from_precision)
+  prove from_grouping == grouping + from_precision.bytes
+    and every byte in grouping { byte is ',' | '_' }
   if scanner.eat(".") {
     if scanner.peek() is not some('0'..='9') { return none }
     format.precision = try formats.read_size(edit scanner)
   }
 
+  spec precision = eaten(from_precision, scanner.rest)
+  prove from_precision == precision + scanner.rest.bytes
+  prove specifiers.spells_precision(precision, format.precision)
   format.notation = try Notation.all.first_where(notation => notation.in_braces == scanner.rest)
+  spec pieces = Pieces {
+    padding,
+    flags,
+    width: outline.leading_digits(from_width),
+    grouping,
+    precision,
+    letters: scanner.rest,
+  }
+
+  prove pieces.joined() == specifier
+  prove pieces.are_sound()
+  proof specifiers.parses_pieces(pieces)
+  prove pieces.meaning().is_of(format, :named)
   if is_valid(format) { format } else { none }
 }
 
 fn align_of(symbol: Char) -> Align? { Align.all.first_where(align => align.symbol == symbol) }
 
 fn read_align(edit scanner: Scanner) -> Align? {
+  claim (result is not none) == ((old scanner).peek() is some('<' | '>' | '^' | '='))
+  claim if result is not none {
+    (old scanner.rest).size > 0
+      and specifiers.is_alignment((old scanner.rest)[0])
+      and scanner.rest == (old scanner.rest).bytes[1..]
+  } else {
+    scanner.rest == old scanner.rest
+  }
+
   align = try align_of(try scanner.peek())
   _ = scanner.next()
   align
 }
 
 fn read_sign(edit scanner: Scanner) -> Sign? {
+  claim if result is some(sign) {
+    old scanner.rest == sign.symbol.bytes + scanner.rest.bytes
+  } else {
+    scanner.rest == old scanner.rest
+  }
+
   for sign in Sign.all {
     if scanner.eat(sign.symbol) { return sign }
   }

@@ -102,7 +102,9 @@ pub fn Format.precision_text(self) -> Text {
 }
 
 // The writers copy a fill and a length modifier as they are, so neither may end a placeholder.
+// A fill is only read as one before an alignment, which an integer with a precision loses.
 pub spec fn Format.is_safe_to_write(self) -> Bool {
-  @fill is not some('{' | '}')
+  (@fill is none or (@align is not none and (@notation.takes != :integer or @precision is none)))
+    and @fill is not some('{' | '}')
     and every byte in @length.bytes { byte is 'h' | 'l' | 'j' | 'z' | 't' | 'q' | 'L' }
 }

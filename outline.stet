@@ -2,6 +2,7 @@
 // and it shares no code with the readers and writers that they're about.
 part proofs/outline
 
+import ./specifiers
 import ./template { Key, Slot, Style, Template }
 
 // `before` is what prints ahead of the placeholder, and `text` is all of it, such as "%1$s".
@@ -99,7 +100,7 @@ pub spec fn refers_to(label: [u8], position: Int, style: Style, key: Key) -> Boo
   }
 }
 
-// Whether the template has the text's literal bytes and the keys of its placeholders.
+// Whether the template has the text's literal bytes and the keys and formats of its placeholders.
 pub spec fn is_read_as(text: [u8], style: Style, template: Template) -> Bool {
   opaque
   of(text, style) is some(outline)
@@ -109,7 +110,9 @@ pub spec fn is_read_as(text: [u8], style: Style, template: Template) -> Bool {
 
 pub spec fn are_read_as(placeholders: [Placeholder], style: Style, slots: [Slot]) -> Bool {
   placeholders.size == slots.size and every at, slot in slots {
-    placeholders[at].before == slot.before and is_slot(placeholders[at].text, at, style, slot.key)
+    placeholders[at].before == slot.before
+      and is_slot(placeholders[at].text, at, style, slot.key)
+      and specifiers.is_read_as(placeholders[at].text, style, slot.format)
   }
 }
 

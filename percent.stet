@@ -5,6 +5,7 @@ import scan { Scanner }
 import ./formats { Align, Format, Notation }
 import ./outline
 import ./refusal { Feature, Refusal }
+import ./specifiers { Pieces, eaten }
 import ./template { Slot, Style, Template }
 import ./types { ArgumentType }
 
@@ -60,6 +61,7 @@ pub fn read(text: Str, style: Style) -> Template fails Refusal {
       prove start == placeholder + scanner.rest.bytes
       proof joins(label, specifier, style)
       prove outline.is_slot(placeholder, slots.size, style, :index(key))
+      prove specifiers.is_read_as(placeholder, style, format)
       proof outline.passes_placeholder(found, placeholder, scanner.rest, style)
       spec found = found.with_placeholder(placeholder)
       slots.push(Slot { before: replace(edit literal, ""), offset, key: :index(key), format })
@@ -94,6 +96,11 @@ fn read_format(edit scanner: Scanner) -> Format? {
       and is_specifier(eaten(old scanner.rest, scanner.rest))
   }
 
+  claim if result is some(format) {
+    specifiers.parse(eaten(old scanner.rest, scanner.rest)).is_of(format, :sequential)
+      and specifiers.is_native(format, :sequential)
+  }
+
   flags = scanner.eat_while(flag_symbols)
   spec from_width = scanner.rest
   width = try formats.read_size(edit scanner)
@@ -116,6 +123,20 @@ fn read_format(edit scanner: Scanner) -> Format? {
   prove are_modifiers(modifiers)
   prove old scanner.rest == modifiers + letter.bytes + scanner.rest.bytes
   prove eaten(old scanner.rest, scanner.rest) == modifiers + letter.bytes
+  prove specifiers.spells_precision(point, precision)
+  spec pieces = Pieces {
+    padding: [],
+    flags,
+    width: width_digits,
+    grouping: [],
+    precision: point,
+    letters: length.bytes + letter.bytes,
+  }
+
+  prove pieces.joined() == modifiers + letter.bytes
+  prove pieces.are_sound()
+  proof specifiers.parses_pieces(pieces)
+  prove pieces.meaning().letter == letter
   if not allows_length(notation, length)
       or not flags.bytes.all(flag => allows_flag(notation, flag)) {
     return none

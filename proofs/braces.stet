@@ -19,3 +19,10 @@ proof fn joins(label: [u8], specifier: [u8], style: Style) {
   prove not label.has(':')
   prove if specifier.size > 0 { inside.find(':') == label.size }
 }
+
+proof fn second_char_is_next(text: Str, rest: Str) {
+  require text.size > 0, rest == text.bytes[utf8_width(text[0])..]
+  claim text.chars.get(1) == rest.chars.first()
+
+  prove text.chars.remaining()[1..] == rest.chars.remaining()
+}

@@ -25,6 +25,3 @@ proof fn joins(label: [u8], specifier: [u8], style: Style) {
   prove not specifier.has('$')
   prove if label.size > 0 { (label + specifier).find('$') == label.size - 1 }
 }
-
-// What a scanner consumed, given what it had left before and after.
-spec fn eaten(before: [u8], after: [u8]) -> [u8] { before[..max(before.size - after.size, 0)] }
