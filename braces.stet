@@ -201,13 +201,13 @@ fn is_valid(format: Format) -> Bool {
 
 pub fn write(template: Template, style: Style) -> Text fails Refusal {
   proved require not style.is_printf and template.is_safe_to_write()
-  claim if succeeds { outline.is_written_as(template, style, result) }
+  claim if succeeds { outline.is_written_as(template, [], style, result) }
 
   var text = ""
   spec var written = outline.empty()
   for at, slot in template.slots {
     invariant outline.of(text, style) == written and written.ending == []
-    invariant outline.are_written_as(template.slots[..at], style, written.placeholders)
+    invariant outline.are_written_as(template.slots[..at], [], style, written.placeholders)
 
     specifier = write_format(without_minimum_digits(slot.format)) catch missing {
       fail template.refusal(at, :no_equivalent(missing))
@@ -218,6 +218,7 @@ pub fn write(template: Template, style: Style) -> Text fails Refusal {
     spec placeholder = joined(label, specifier)
     spec earlier = text
     proof joins(label, specifier, style)
+    prove specifiers.is_written_as(slot.format, :anything, style, placeholder)
     proof outline.adds_slot(text, written, slot.before, placeholder, style)
     spec written = written.with_literal(slot.before).with_placeholder(placeholder)
     text.add("{escape(slot.before)}\{{slot.key}{colon}{specifier}}")
@@ -240,7 +241,9 @@ fn without_minimum_digits(format: Format) -> Format fails Feature {
 }
 
 fn write_format(format: Format) -> Text fails Feature {
-  claim if succeeds and format.is_safe_to_write() { has_no_braces(result) }
+  claim if succeeds and format.is_safe_to_write() {
+    has_no_braces(result) and specifiers.parse(result).is_of(format, :named)
+  }
 
   if format.has_octal_zero { fail Feature.prefix }
   grouping = match format.grouping {
@@ -253,9 +256,26 @@ fn write_format(format: Format) -> Text fails Feature {
   var flags = ""
   if format.fill is some(fill) { flags.push_char(fill) }
   if format.align is some(align) { flags.push_char(align.symbol) }
+  spec padding = flags
   if format.sign is some(sign) { flags.add(sign.symbol) }
   if format.is_alternate { flags.push('#') }
   if format.has_zero_flag { flags.push('0') }
+  spec pieces = Pieces {
+    padding,
+    flags: flags.bytes[padding.size..],
+    width: format.width_text(),
+    grouping,
+    precision: format.precision_text(),
+    letters: format.notation.in_braces,
+  }
+
+  proof specifiers.spells_sizes(format)
+  prove flags == pieces.padding + pieces.flags and specifiers.are_flags(pieces.flags)
+  prove if format.is_safe_to_write() { specifiers.parse(pieces.joined()) == pieces.meaning() } by {
+    specifiers.parses_pieces(pieces)
+  }
+
+  prove pieces.meaning().is_of(format, :named)
   "{flags}{format.width_text()}{grouping}{format.precision_text()}{format.notation.in_braces}"
 }
 

@@ -102,9 +102,16 @@ pub fn Format.precision_text(self) -> Text {
 }
 
 // The writers copy a fill and a length modifier as they are, so neither may end a placeholder.
-// A fill is only read as one before an alignment, which an integer with a precision loses.
-pub spec fn Format.is_safe_to_write(self) -> Bool {
-  (@fill is none or (@align is not none and (@notation.takes != :integer or @precision is none)))
-    and @fill is not some('{' | '}')
-    and every byte in @length.bytes { byte is 'h' | 'l' | 'j' | 'z' | 't' | 'q' | 'L' }
+pub spec fn Format.is_safe_to_write(self) -> Bool { @has_safe_fill() and @has_safe_length() }
+
+// A fill is only read as one before an alignment, which an integer with a precision would lose.
+pub spec fn Format.has_safe_fill(self) -> Bool {
+  fill = @fill else return true
+  fill is not '{' | '}'
+    and @align is not none
+    and (@notation.takes != :integer or @precision is none)
+}
+
+pub spec fn Format.has_safe_length(self) -> Bool {
+  every byte in @length.bytes { byte is 'h' | 'l' | 'j' | 'z' | 't' | 'q' | 'L' }
 }

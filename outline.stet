@@ -4,6 +4,7 @@ part proofs/outline
 
 import ./specifiers
 import ./template { Key, Slot, Style, Template }
+import ./types { ArgumentType }
 
 // `before` is what prints ahead of the placeholder, and `text` is all of it, such as "%1$s".
 pub spec data Placeholder { before: List<u8>, text: List<u8> }
@@ -131,18 +132,39 @@ pub spec fn label_for(key: Key, style: Style) -> [u8] {
 }
 
 // Whether the text has the template's literal bytes, and a placeholder for each of its slots.
-pub spec fn is_written_as(template: Template, style: Style, text: [u8]) -> Bool {
+pub spec fn is_written_as(
+  template: Template,
+  takes: [ArgumentType],
+  style: Style,
+  text: [u8],
+) -> Bool {
   opaque
   of(text, style) is some(outline)
     and outline.ending == template.ending
-    and are_written_as(template.slots, style, outline.placeholders)
+    and are_written_as(template.slots, takes, style, outline.placeholders)
 }
 
-pub spec fn are_written_as(slots: [Slot], style: Style, placeholders: [Placeholder]) -> Bool {
+pub spec fn are_written_as(
+  slots: [Slot],
+  takes: [ArgumentType],
+  style: Style,
+  placeholders: [Placeholder],
+) -> Bool {
   placeholders.size == slots.size and every at, slot in slots {
     placeholders[at].before == slot.before
       and label_of(placeholders[at].text, style) == label_for(slot.key, style)
+      and specifiers.is_written_as(
+        slot.format,
+        type_of(slot.key, takes),
+        style,
+        placeholders[at].text,
+      )
   }
+}
+
+// Only the printf styles need an argument's type, and their keys are indexes.
+pub spec fn type_of(key: Key, takes: [ArgumentType]) -> ArgumentType {
+  if key is :index(index) and index < takes.size { takes[index] } else { :anything }
 }
 
 pub spec fn label_of(placeholder: [u8], style: Style) -> [u8] {

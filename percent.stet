@@ -195,13 +195,13 @@ fn allows_length(notation: Notation, length: Str) -> Bool {
 // `takes` has the exact type of each argument.
 pub fn write(template: Template, style: Style, takes: [ArgumentType]) -> Text fails Refusal {
   proved require style.is_printf and template.is_safe_to_write()
-  claim if succeeds { outline.is_written_as(template, style, result) }
+  claim if succeeds { outline.is_written_as(template, takes, style, result) }
 
   var text = ""
   spec var written = outline.empty()
   for at, slot in template.slots {
     invariant outline.of(text, style) == written and written.ending == []
-    invariant outline.are_written_as(template.slots[..at], style, written.placeholders)
+    invariant outline.are_written_as(template.slots[..at], takes, style, written.placeholders)
 
     :index(index) = slot.key else panic("a printf style has no names")
     number = if style == :sequential { "" } else { "{index + 1}$" }
@@ -214,6 +214,8 @@ pub fn write(template: Template, style: Style, takes: [ArgumentType]) -> Text fa
     spec earlier = text
     prove number.bytes[..max(number.size - 1, 0)] == outline.label_for(slot.key, style)
     proof joins(number, specifier, style)
+    prove specifiers.of(placeholder, style) == specifiers.parse(specifier)
+    prove specifiers.is_written_as(slot.format, exact, style, placeholder)
     proof outline.adds_slot(text, written, slot.before, placeholder, style)
     spec written = written.with_literal(slot.before).with_placeholder(placeholder)
     text.add("{escape(slot.before)}%{number}{specifier}")
@@ -237,7 +239,9 @@ fn made_explicit(format: Format, takes: ArgumentType) -> Format {
 }
 
 fn write_format(format: Format) -> Text fails Feature {
-  claim if succeeds and format.is_safe_to_write() { is_specifier(result) }
+  claim if succeeds and format.has_safe_length() {
+    is_specifier(result) and specifiers.parse(result).is_of(format, :sequential)
+  }
 
   letter = format.notation.in_printf else fail Feature.notation
   var flags = ""
@@ -259,6 +263,22 @@ fn write_format(format: Format) -> Text fails Feature {
   }
 
   flags.add(padding_flag(format))
+  spec pieces = Pieces {
+    padding: [],
+    flags,
+    width: format.width_text(),
+    grouping: [],
+    precision: format.precision_text(),
+    letters: format.length.bytes + letter.bytes,
+  }
+
+  proof specifiers.spells_sizes(format)
+  prove specifiers.are_flags(flags)
+  prove if format.has_safe_length() { specifiers.parse(pieces.joined()) == pieces.meaning() } by {
+    specifiers.parses_pieces(pieces)
+  }
+
+  prove pieces.meaning().is_of(format, :sequential)
   "{flags}{format.width_text()}{format.precision_text()}{format.length}{letter}"
 }
 

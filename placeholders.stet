@@ -12,6 +12,7 @@ import ./group { Group }
 import ./outline
 import ./percent
 import ./refusal
+import ./specifiers
 import ./template { Template }
 import ./types
 
@@ -60,6 +61,7 @@ export fn convert(
   sources = read_all(message, translations, from)
   converted = group.retarget(sources, to, names)
   texts = write_all(converted, to)
+  prove every each in sources { are_typed(each, converted.arguments, to) }
   proof steps_convert(
     message,
     from,
@@ -134,8 +136,9 @@ fn read(text: Str, take locale: Text?, style: Style) -> Template fails Refusal {
 fn write_all(converted: Group, style: Style) -> List<Text> fails Refusal {
   proved require every each in converted.templates { each.is_safe_to_write() }
   claim if succeeds {
-    result.size == converted.templates.size
-      and every at, each in converted.templates { outline.is_written_as(each, style, result[at]) }
+    result.size == converted.templates.size and every at, each in converted.templates {
+      outline.is_written_as(each, types_for(style, converted.arguments), style, result[at])
+    }
   }
 
   takes = converted.arguments.map(argument => argument.takes)
@@ -146,7 +149,8 @@ fn write_all(converted: Group, style: Style) -> List<Text> fails Refusal {
 
 // The claims of `convert` are written in terms of these definitions.
 
-// Whether two texts print the same literal bytes, and the same arguments between them.
+// Whether two texts print the same literal bytes, and between them the same arguments in the
+// same formats.
 spec fn is_converted(
   source: [u8],
   from: Style,
@@ -163,6 +167,15 @@ spec fn is_converted(
       after.placeholders[at].before == placeholder.before and any number, argument in arguments {
         outline.is_slot(placeholder.text, at, from, argument.source)
           and takes_argument(after.placeholders[at].text, at, to, number, argument.name)
+          and specifiers.is_carried_over(
+            placeholder.text,
+            from,
+            after.placeholders[at].text,
+            to,
+            argument.takes,
+          )
+          and specifiers.can_print(placeholder.text, from, argument.takes)
+          and specifiers.can_print(after.placeholders[at].text, to, argument.takes)
       }
     }
 }

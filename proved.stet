@@ -12,7 +12,7 @@ pub proof fn braces_read_back(before: Template, style: Style) {
   }
 
   if braces.write(before, style) returns text and braces.read(text, style) returns after {
-    same_text_has_same_slots(before, style, text, after)
+    same_text_has_same_slots(before, [], style, text, after)
   }
 }
 
@@ -24,7 +24,7 @@ pub proof fn printf_reads_back(before: Template, style: Style, takes: [ArgumentT
   }
 
   if percent.write(before, style, takes) returns text and percent.read(text, style) returns after {
-    same_text_has_same_slots(before, style, text, after)
+    same_text_has_same_slots(before, takes, style, text, after)
   }
 }
 
@@ -46,14 +46,20 @@ spec fn have_same_slots(before: Template, after: Template) -> Bool {
     }
 }
 
-proof fn same_text_has_same_slots(before: Template, style: Style, text: [u8], after: Template) {
+proof fn same_text_has_same_slots(
+  before: Template,
+  takes: [ArgumentType],
+  style: Style,
+  text: [u8],
+  after: Template,
+) {
   require has_keys_of(style, before),
-    outline.is_written_as(before, style, text),
+    outline.is_written_as(before, takes, style, text),
     outline.is_read_as(text, style, after)
   claim have_same_slots(before, after)
 
   found = outline.of(text, style) else return
-  prove outline.are_written_as(before.slots, style, found.placeholders)
+  prove outline.are_written_as(before.slots, takes, style, found.placeholders)
     and outline.are_read_as(found.placeholders, style, after.slots)
   prove every at, slot in before.slots { after.slots[at].key == slot.key } by {
     label_has_one_key(slot.key, at, style, after.slots[at].key)

@@ -5,6 +5,7 @@ part proofs/specifiers
 import ./formats { Format }
 import ./outline
 import ./template { Style }
+import ./types { ArgumentType }
 
 // The width is 0 if there isn't one, and the letter is empty.
 pub spec data Specifier { width: Int, precision: Int?, letter: List<u8> }
@@ -63,4 +64,98 @@ pub spec fn is_native(format: Format, style: Style) -> Bool {
   if style.is_printf { return format.notation != :explicit_string }
   format.notation is not :string | :integer | :unsigned
     and (format.notation.takes != :integer or format.precision is none)
+}
+
+// Whether a placeholder is what a style has for this format, when its argument has this type.
+pub spec fn is_written_as(
+  format: Format,
+  takes: ArgumentType,
+  style: Style,
+  placeholder: [u8],
+) -> Bool {
+  opaque
+  written = of(placeholder, style)
+  if style.is_printf and format.notation == :plain {
+    written.width == format.width
+      and written.letter == letter_for(takes)
+      and if format.precision is some(digits) {
+        written.precision is some(count) and count == digits
+      } else {
+        written.precision == if takes == :float { some(15) } else { none }
+      }
+  } else if not style.is_printf
+      and format.notation.takes == :integer
+      and format.precision is some(digits) {
+    format.notation is :unsigned | :octal | :hex | :upper_hex
+      and digits >= format.width
+      and written.width == digits
+      and written.precision is none
+      and written.letter == format.notation.in_braces.bytes
+  } else {
+    written.is_of(format, style)
+  }
+}
+
+spec fn letter_for(takes: ArgumentType) -> [u8] {
+  if takes == :integer { "d" } else if takes == :float { "g" } else { "s" }
+}
+
+// Whether a placeholder has the width, precision and notation of the one that it was converted
+// from.
+pub spec fn is_carried_over(
+  source: [u8],
+  from: Style,
+  placeholder: [u8],
+  to: Style,
+  takes: ArgumentType,
+) -> Bool {
+  opaque
+  before = of(source, from)
+  after = of(placeholder, to)
+  if from.is_printf == to.is_printf {
+    after == before
+  } else if to.is_printf {
+    // printf has no untyped slot, so "{0}" gets the letter for its type, and a float keeps 15
+    // digits.
+    is_untyped = before.letter.size == 0
+    after.width == before.width
+      and after.letter == (if is_untyped { letter_for(takes) } else { before.letter })
+      and after.precision
+        == if is_untyped and takes == :float {
+          some(before.precision else 15)
+        } else {
+          before.precision
+        }
+  } else {
+    // Braces have no fewest digits for an integer, so "%.2x" becomes "{0:02x}".
+    is_padded = is_one_of(before.letter, "uoxX") and before.precision is not none
+    after.letter == letter_in_braces(before.letter)
+      and if is_padded {
+        before.precision == after.width and after.width >= before.width and after.precision is none
+      } else {
+        after.width == before.width and after.precision == before.precision
+      }
+  }
+}
+
+spec fn letter_in_braces(letter: [u8]) -> [u8] {
+  if letter == "s" { [] } else if is_one_of(letter, "iu") { "d" } else { letter }
+}
+
+// Whether a placeholder's letter can print every value of a type.
+pub spec fn can_print(placeholder: [u8], style: Style, takes: ArgumentType) -> Bool {
+  opaque
+  letter = of(placeholder, style).letter
+  if letter.size == 0 { return not style.is_printf }
+  match takes {
+    :text => letter == "s"
+    :integer => is_one_of(letter, "cdiuboxXn")
+    :float => is_one_of(letter, "fFeEgG%n")
+    :number => letter == "n"
+    :anything | :text_or_float => false
+  }
+}
+
+spec fn is_one_of(letter: [u8], letters: [u8]) -> Bool {
+  letter.size == 1 and letters.has(letter[0])
 }

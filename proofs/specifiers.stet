@@ -103,3 +103,31 @@ pub spec fn spells_precision(bytes: [u8], precision: Size?) -> Bool {
     and outline.are_digits(bytes[1..])
     and value_of_digits(bytes[1..], 10) == digits
 }
+
+pub proof fn carries_over(
+  source: [u8],
+  from: Style,
+  format: Format,
+  placeholder: [u8],
+  to: Style,
+  takes: ArgumentType,
+) {
+  require is_read_as(source, from, format), is_written_as(format, takes, to, placeholder)
+  require types.fits(takes, format.takes()), not to.is_printf or takes is :text | :integer | :float
+  claim is_carried_over(source, from, placeholder, to, takes) by { cases format.notation }
+  claim can_print(source, from, takes) by { cases format.notation }
+  claim can_print(placeholder, to, takes) by { cases format.notation }
+}
+
+// These are the width and the precision as a writer spells them.
+pub proof fn spells_sizes(format: Format) {
+  claim outline.are_digits(format.width_text())
+    and value_of_digits(format.width_text(), 10) == format.width
+  claim spells_precision(format.precision_text(), format.precision)
+
+  int_reads_back(format.width, 0)
+  if format.precision is some(digits) {
+    int_reads_back(digits, 0)
+    prove format.precision_text().bytes[1..] == signed_decimal(digits)
+  }
+}
