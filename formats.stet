@@ -115,3 +115,35 @@ pub spec fn Format.has_safe_fill(self) -> Bool {
 pub spec fn Format.has_safe_length(self) -> Bool {
   every byte in @length.bytes { byte is 'h' | 'l' | 'j' | 'z' | 't' | 'q' | 'L' }
 }
+
+// Whether str.format can print what this format does.
+pub spec fn Format.can_be_in_braces(self) -> Bool {
+  if @has_octal_zero or @grouping == :by_locale { return false }
+  fewest = @precision else return true
+  @notation.takes != :integer
+    or (@notation is :unsigned | :octal | :hex | :upper_hex
+      and not @is_alternate
+      and fewest > 0
+      and fewest >= @width)
+}
+
+// Whether printf can print what this format does.
+pub spec fn Format.can_be_in_printf(self) -> Bool {
+  can_have_sign = @notation is :plain | :decimal | :integer or @notation.takes == :float
+  @notation is not :binary | :percentage | :localized
+    and (can_have_sign or @sign is not some(:plus | :space))
+    and not (@is_alternate and @notation == :octal)
+    and @grouping is not some(:comma | :underscore)
+    and (@width == 0 or @pads_like_printf())
+}
+
+// printf puts spaces on one side, or zeros between a number's sign and its digits.
+spec fn Format.pads_like_printf(self) -> Bool {
+  if @fill == ' ' or (@fill is none and not @has_zero_flag) {
+    return @align is not some(:center | :after_sign)
+  }
+
+  (@fill is none or @fill == '0')
+    and (@align == :after_sign or (@align is none and @notation.takes != :text))
+    and @notation is not :string | :character
+}

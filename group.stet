@@ -79,7 +79,7 @@ pub fn retarget(templates: [Template], to: Style, preferred: Map<Key, Text>) -> 
 }
 
 // Numbered arguments stay in their order, and named ones are listed as they first appear.
-fn list_keys(templates: [Template]) -> Set<Key> {
+pub fn list_keys(templates: [Template]) -> Set<Key> {
   claim is_key_list(result.keys(), templates)
 
   var seen = Set<Key>()

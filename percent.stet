@@ -196,6 +196,7 @@ fn allows_length(notation: Notation, length: Str) -> Bool {
 pub fn write(template: Template, style: Style, takes: [ArgumentType]) -> Text fails Refusal {
   proved require style.is_printf and template.is_safe_to_write()
   claim if succeeds { outline.is_written_as(template, takes, style, result) }
+  claim if template.suits(takes) { succeeds == template.can_be_in(style) }
 
   var text = ""
   spec var written = outline.empty()
@@ -206,6 +207,7 @@ pub fn write(template: Template, style: Style, takes: [ArgumentType]) -> Text fa
     :index(index) = slot.key else panic("a printf style has no names")
     number = if style == :sequential { "" } else { "{index + 1}$" }
     exact = takes.get(index) else panic("every slot's argument is listed")
+    proof writes_what_it_can(slot.format, exact)
     specifier = write_format(made_explicit(slot.format, exact)) catch missing {
       fail template.refusal(at, :no_equivalent(missing))
     }
@@ -239,6 +241,10 @@ fn made_explicit(format: Format, takes: ArgumentType) -> Format {
 }
 
 fn write_format(format: Format) -> Text fails Feature {
+  claim if format.notation != :plain and (format.fill is none or format.align is not none) {
+    succeeds == format.can_be_in_printf()
+  }
+
   claim if succeeds and format.has_safe_length() {
     is_specifier(result) and specifiers.parse(result).is_of(format, :sequential)
   }

@@ -58,10 +58,23 @@ export fn convert(
     group.is_argument_list(result.arguments, read_all(message, translations, from), to, names)
   }
 
+  claim if read_all(message, translations, from) returns parsed {
+    succeeds
+      == (group.can_retarget(parsed, group.list_keys(parsed).keys(), to, names)
+        and every each in parsed { each.can_be_in(to) })
+  }
+
   sources = read_all(message, translations, from)
   converted = group.retarget(sources, to, names)
+  prove every at, each in sources {
+    are_typed(each, converted.arguments, to)
+      and converted.templates[at].can_be_in(to) == each.can_be_in(to)
+      and (not to.is_printf or converted.templates[at].suits(types_for(to, converted.arguments)))
+  } by {
+    keeps_formats(each, converted.templates[at], converted.arguments, to)
+  }
+
   texts = write_all(converted, to)
-  prove every each in sources { are_typed(each, converted.arguments, to) }
   proof steps_convert(
     message,
     from,
@@ -139,6 +152,11 @@ fn write_all(converted: Group, style: Style) -> List<Text> fails Refusal {
     result.size == converted.templates.size and every at, each in converted.templates {
       outline.is_written_as(each, types_for(style, converted.arguments), style, result[at])
     }
+  }
+
+  claim if not style.is_printf
+      or every each in converted.templates { each.suits(types_for(style, converted.arguments)) } {
+    succeeds == every each in converted.templates { each.can_be_in(style) }
   }
 
   takes = converted.arguments.map(argument => argument.takes)

@@ -2,6 +2,7 @@
 import ./formats { Format }
 import ./names
 import ./refusal { Reason, Refusal }
+import ./types { ArgumentType }
 
 pub table Style   | is_printf: Bool {
   sequential      | true   // %s, as in C's printf
@@ -45,4 +46,21 @@ pub spec fn Template.is_safe_to_write(self) -> Bool {
 
 pub spec fn Key.is_safe_to_write(self) -> Bool {
   self is not :name(_) or (self is :name(name) and names.can_be_label(name))
+}
+
+// Whether a style has an equivalent of each slot's format.
+pub spec fn Template.can_be_in(self, style: Style) -> Bool {
+  every slot in @slots {
+    if style.is_printf { slot.format.can_be_in_printf() } else { slot.format.can_be_in_braces() }
+  }
+}
+
+// Whether each slot's key is the index of an exact type that the slot can print.
+pub spec fn Template.suits(self, takes: [ArgumentType]) -> Bool {
+  every slot in @slots {
+    slot.key is :index(index)
+      and index < takes.size
+      and takes[index] is :text | :integer | :float
+      and types.fits(takes[index], slot.format.takes())
+  }
 }

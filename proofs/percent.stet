@@ -25,3 +25,11 @@ proof fn joins(label: [u8], specifier: [u8], style: Style) {
   prove not specifier.has('$')
   prove if label.size > 0 { (label + specifier).find('$') == label.size - 1 }
 }
+
+proof fn writes_what_it_can(format: Format, takes: ArgumentType) {
+  claim if format.has_safe_fill()
+      and takes is :text | :integer | :float
+      and types.fits(takes, format.takes()) {
+    made_explicit(format, takes).can_be_in_printf() == format.can_be_in_printf()
+  }
+}

@@ -61,3 +61,11 @@ spec fn are_typed(parsed: Template, arguments: [Argument], to: Style) -> Bool {
       }
   }
 }
+
+proof fn keeps_formats(parsed: Template, retargeted: Template, arguments: [Argument], to: Style) {
+  require group.is_retargeted(parsed, retargeted, arguments, to), are_typed(parsed, arguments, to)
+  claim retargeted.can_be_in(to) == parsed.can_be_in(to)
+  claim not to.is_printf or retargeted.suits(types_for(to, arguments))
+
+  prove every at, slot in parsed.slots { retargeted.slots[at].format == slot.format }
+}
