@@ -2,6 +2,7 @@
 part proofs/braces
 
 import scan { Scanner }
+import ./common
 import ./formats { Align, Format, Notation, Sign }
 import ./names
 import ./outline
@@ -17,12 +18,21 @@ pub fn read(text: Str, style: Style) -> Template fails Refusal {
     outline.is_read_as(text, style, result) and result.is_safe_to_write()
   }
 
+  claim if common.is_text(text, style) { succeeds }
+
   var scanner = scan.new(text), slots = List<Slot>(), literal = "", is_counting: Bool? = none
   spec var found = outline.empty()
   while not scanner.is_at_end() {
     decreases scanner.remaining()
     invariant outline.of(text, style) == outline.continued(found, scanner.rest, style)
     invariant found.ending == literal and outline.are_read_as(found.placeholders, style, slots)
+    invariant is_counting
+      == if slots.size == 0 {
+        none
+      } else {
+        some(common.is_bare(found.placeholders[0].text, style))
+      }
+
     invariant every slot in slots {
       slot.format.is_safe_to_write() and slot.key.is_safe_to_write()
     }
@@ -34,6 +44,8 @@ pub fn read(text: Str, style: Style) -> Template fails Refusal {
     proof outline.passes_plain(found, plain, scanner.rest, style)
     spec found = found.with_literal(plain)
     spec start = scanner.rest
+    spec next = common.next_placeholder(start, style)
+    proof common.next_is_common(text, found, start, style)
     offset = scanner.offset()
     if scanner.eat("\{\{") {
       literal.push('{')
@@ -48,6 +60,18 @@ pub fn read(text: Str, style: Style) -> Template fails Refusal {
     } else if scanner.eat("\{") {
       inside = scanner.eat_until('}')
       (label, specifier) = inside.cut(':')
+      prove if common.is_text(text, style) {
+        next == ['{'] + inside.bytes + ['}']
+          and scanner.rest.starts_with("}")
+          and next[1..next.size - 1] == inside
+      } by {
+        prove inside.size == next.size - 2
+      }
+
+      prove if common.is_text(text, style) {
+        outline.split(next, style) == (label.bytes, (specifier else "").bytes)
+      }
+
       if not scanner.eat("}") { fail Refusal { reason: :stray_brace, offset } }
       (some(key), some(format)) = (
         read_key(label, style, slots.size),
@@ -80,6 +104,8 @@ fn read_key(label: Str, style: Style, next: Size) -> Key? {
     outline.refers_to(label, next, style, key) and not label.has('{') and key.is_safe_to_write()
   }
 
+  claim if common.is_label(label, style) { result is not none }
+
   if style == :named {
     return if names.is_name(label) { :name(label) } else { none }
   }
@@ -94,6 +120,22 @@ fn read_format(specifier: Str) -> Format? {
   claim if result is not none { not specifier.has('{') }
   claim if result is some(format) {
     specifiers.parse(specifier).is_of(format, :named) and specifiers.is_native(format, :named)
+  }
+
+  spec is_common = common.has_sizes(specifier)
+    and common.is_letter(common.after_sizes(specifier), common.has_precision(specifier), :named)
+  claim if is_common { result is not none }
+
+  prove if is_common {
+    every byte in specifier.bytes { byte is '0'..='9' | '.' | 'a'..='z' | 'A'..='Z' }
+  } by {
+    has_only_sizes_and_a_letter(specifier)
+  }
+
+  prove if is_common {
+    every char in specifier.chars { char is not '<' | '>' | '^' | '=' }
+  } by {
+    has_no_alignment(specifier)
   }
 
   // A brace would begin a nested placeholder, which takes its width from another argument.
@@ -119,6 +161,7 @@ fn read_format(specifier: Str) -> Format? {
   spec from_width = scanner.rest
   spec flags = eaten(from_flags, from_width)
   prove from_flags == flags + from_width.bytes and specifiers.are_flags(flags)
+  prove if is_common { from_width == specifier and format == Format {} }
   format.width = try formats.read_size(edit scanner)
   spec from_grouping = scanner.rest
   if scanner.eat(",") {
@@ -139,6 +182,12 @@ fn read_format(specifier: Str) -> Format? {
   spec precision = eaten(from_precision, scanner.rest)
   prove from_precision == precision + scanner.rest.bytes
   prove specifiers.spells_precision(precision, format.precision)
+  prove if is_common {
+    scanner.rest == common.after_sizes(specifier)
+      and grouping.size == 0
+      and (format.precision is not none) == common.has_precision(specifier)
+  }
+
   format.notation = try Notation.all.first_where(notation => notation.in_braces == scanner.rest)
   spec pieces = Pieces {
     padding,

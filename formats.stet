@@ -86,7 +86,11 @@ const digits = ascii_set("0123456789")
 pub fn read_size(edit scanner: Scanner) -> Size? {
   spec run = outline.leading_digits(old scanner.rest)
   claim old scanner.rest == run + scanner.rest.bytes
-  claim if result is some(size) { size == value_of_digits(run, 10) }
+  claim if result is some(size) {
+    size == value_of_digits(run, 10)
+  } else {
+    value_of_digits(run, 10) > 1 << 56
+  }
 
   number = scanner.eat_while(digits)
   if number.is_empty() { 0 } else { Size.of(try number.to_int()) }

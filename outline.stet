@@ -65,7 +65,7 @@ pub spec fn is_closing(byte: u8, style: Style) -> Bool {
 }
 
 // The position of the last byte of the placeholder that the text begins with.
-spec fn placeholder_end(text: [u8], style: Style) -> Int? {
+pub spec fn placeholder_end(text: [u8], style: Style) -> Int? {
   require text.size > 0
   claim if result is some(last) { 0 < last < text.size }
 

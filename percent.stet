@@ -2,6 +2,7 @@
 part proofs/percent
 
 import scan { Scanner }
+import ./common
 import ./formats { Align, Format, Notation }
 import ./outline
 import ./refusal { Feature, Refusal }
@@ -22,12 +23,21 @@ pub fn read(text: Str, style: Style) -> Template fails Refusal {
     outline.is_read_as(text, style, result) and result.is_safe_to_write()
   }
 
+  claim if common.is_text(text, style) { succeeds }
+
   var scanner = scan.new(text), slots = List<Slot>(), literal = "", is_counting: Bool? = none
   spec var found = outline.empty()
   while not scanner.is_at_end() {
     decreases scanner.remaining()
     invariant outline.of(text, style) == outline.continued(found, scanner.rest, style)
     invariant found.ending == literal and outline.are_read_as(found.placeholders, style, slots)
+    invariant is_counting
+      == if slots.size == 0 {
+        none
+      } else {
+        some(common.is_bare(found.placeholders[0].text, style))
+      }
+
     invariant every slot in slots {
       slot.format.is_safe_to_write() and slot.key.is_safe_to_write()
     }
@@ -39,6 +49,8 @@ pub fn read(text: Str, style: Style) -> Template fails Refusal {
     proof outline.passes_plain(found, plain, scanner.rest, style)
     spec found = found.with_literal(plain)
     spec start = scanner.rest
+    spec next = common.next_placeholder(start, style)
+    proof common.next_is_common(text, found, start, style)
     offset = scanner.offset()
     if scanner.eat("%%") {
       literal.push('%')
@@ -47,8 +59,19 @@ pub fn read(text: Str, style: Style) -> Template fails Refusal {
       spec found = found.with_literal(['%'])
     } else if scanner.eat("%") {
       spec from_label = scanner.rest
+      prove if common.is_text(text, style) {
+        common.are_printf_parts(from_label, common.is_bare(next, style))
+      } by {
+        common.printf_parts_come_next(start, next, style)
+      }
+
       index = read_index(edit scanner)
       spec from_specifier = scanner.rest
+      prove if common.is_text(text, style) {
+        common.begins_with_specifier(from_specifier)
+          and (index is none) == common.is_bare(next, style)
+      }
+
       format = read_format(edit scanner)
         else fail Refusal { reason: :bad_placeholder(scanner.text_since(offset)), offset }
 
@@ -81,6 +104,11 @@ fn read_index(edit scanner: Scanner) -> Size? {
     scanner.rest == old scanner.rest
   }
 
+  claim if 0 < value_of_digits(label, 10) < 1 << 31
+      and common.after_digits(old scanner.rest).starts_with("$") {
+    result is not none
+  }
+
   var ahead = scanner
   index = try Size.of((try formats.read_size(edit ahead)) - 1)
   if not ahead.eat("$") { return none }
@@ -101,7 +129,11 @@ fn read_format(edit scanner: Scanner) -> Format? {
       and specifiers.is_native(format, :sequential)
   }
 
+  spec is_common = common.begins_with_specifier(old scanner.rest)
+  claim if is_common { result is not none }
+
   flags = scanner.eat_while(flag_symbols)
+  prove if is_common { flags.size == 0 and scanner.rest == old scanner.rest }
   spec from_width = scanner.rest
   width = try formats.read_size(edit scanner)
   spec from_precision = scanner.rest
@@ -109,7 +141,14 @@ fn read_format(edit scanner: Scanner) -> Format? {
   spec from_length = scanner.rest
   length = scanner.eat_while(length_letters)
   spec from_letter = scanner.rest
+  prove if is_common {
+    from_length == common.after_sizes(old scanner.rest)
+      and (precision is not none) == common.has_precision(old scanner.rest)
+  }
+
+  prove if is_common { length.size == 0 and from_letter == from_length }
   letter = "{try scanner.next()}"
+  prove if is_common { letter == from_letter.bytes[..1] }
   notation = try Notation.all.first_where(notation => notation.in_printf == letter)
   spec width_digits = outline.leading_digits(from_width)
   spec point = eaten(from_precision, from_length)
@@ -134,7 +173,14 @@ fn read_format(edit scanner: Scanner) -> Format? {
   }
 
   prove pieces.joined() == modifiers + letter.bytes
-  prove pieces.are_sound()
+
+  // These steps only make the proof quicker.
+  prove pieces.are_sound() by {
+    prove specifiers.are_flags(flags)
+    prove every byte in length.bytes { specifiers.is_letter(byte) }
+    prove every byte in pieces.letters { specifiers.is_letter(byte) }
+  }
+
   proof specifiers.parses_pieces(pieces)
   prove pieces.meaning().letter == letter
   if not allows_length(notation, length)

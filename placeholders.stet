@@ -8,6 +8,7 @@ must only panic explicitly
 part proofs/placeholders
 
 import ./braces
+import ./common
 import ./group { Group }
 import ./outline
 import ./percent
@@ -56,6 +57,10 @@ export fn convert(
 
   claim if succeeds {
     group.is_argument_list(result.arguments, read_all(message, translations, from), to, names)
+  }
+
+  claim if are_common(message, translations, from) {
+    read_all(message, translations, from) succeeds
   }
 
   claim if read_all(message, translations, from) returns parsed {
@@ -122,6 +127,8 @@ fn read_all(message: Str, translations: [Translation], style: Style) -> List<Tem
     every each in result { each.is_safe_to_write() }
   }
 
+  claim if are_common(message, translations, style) { succeeds }
+
   var sources: List<Template> = [read(message, none, style)]
   for translation in translations {
     sources.push(read(translation.text, translation.locale, style))
@@ -134,6 +141,8 @@ fn read(text: Str, take locale: Text?, style: Style) -> Template fails Refusal {
   claim if succeeds {
     outline.is_read_as(text, style, result) and result.is_safe_to_write()
   }
+
+  claim if common.is_text(text, style) { succeeds }
 
   parsed = (if style.is_printf {
     percent.read(text, style)
@@ -213,4 +222,9 @@ spec fn takes_argument(
     :numbered => label == signed_decimal(number)
     :named => label == name
   }
+}
+
+spec fn are_common(message: Str, translations: [Translation], style: Style) -> Bool {
+  common.is_text(message, style)
+    and every translation in translations { common.is_text(translation.text, style) }
 }

@@ -26,3 +26,27 @@ proof fn second_char_is_next(text: Str, rest: Str) {
 
   prove text.chars.remaining()[1..] == rest.chars.remaining()
 }
+
+proof fn has_only_sizes_and_a_letter(specifier: [u8]) {
+  require common.is_letter(common.after_sizes(specifier), common.has_precision(specifier), :named)
+  claim every byte in specifier { byte is '0'..='9' | '.' | 'a'..='z' | 'A'..='Z' }
+
+  rest = common.after_digits(specifier)
+  prove specifier == outline.leading_digits(specifier) + rest
+  if common.has_precision(specifier) {
+    prove rest == ['.'] + outline.leading_digits(rest[1..]) + common.after_sizes(specifier)
+  }
+}
+
+proof fn has_no_alignment(text: Str) {
+  require every byte in text.bytes { byte < 128 and not specifiers.is_alignment(byte) }
+  claim every char in text.chars { char is not '<' | '>' | '^' | '=' }
+  decreases text.size
+
+  if text.size == 0 { return }
+  chars = text.chars.remaining()
+  prove chars.size > 0 and Int(chars[0]) == text[0]
+  rest: Str = text.bytes[1..]
+  has_no_alignment(rest)
+  prove chars[1..] == rest.chars.remaining()
+}

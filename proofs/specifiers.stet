@@ -86,7 +86,7 @@ proof fn leading_zero_is_nothing(digits: [u8]) {
   }
 }
 
-proof fn digits_lead(digits: [u8], rest: [u8]) {
+pub proof fn digits_lead(digits: [u8], rest: [u8]) {
   require outline.are_digits(digits), rest.size == 0 or rest[0] is not '0'..='9'
   claim outline.leading_digits(digits + rest) == digits
 
