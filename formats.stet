@@ -1,7 +1,7 @@
 // How a slot prints its value, and what that asks of the value's type.
 import scan { Scanner }
 import ./outline
-import ./types { ArgumentType }
+import ./types { ArgumentType, Value }
 
 // Each notation has its letter in printf, unless printf lacks it, and its letter in braces. Where
 // rows share a letter, it's read as the first of them.
@@ -61,6 +61,8 @@ pub data Format {
 
 // Returns the type of the values that this format is meant for.
 pub fn Format.takes(self) -> ArgumentType {
+  claim every value: Value { types.allows(result, value) == @is_meant_for(value) }
+
   if @notation.takes is :text | :integer | :float { return @notation.takes }
   is_numeric =
     @notation.takes == :number or @has_zero_flag or @align == :after_sign or @has_number_marks()
@@ -103,6 +105,22 @@ pub fn Format.width_text(self) -> Text {
 
 pub fn Format.precision_text(self) -> Text {
   if @precision is some(precision) { ".{precision}" } else { "" }
+}
+
+// A letter settles the type. Without one, a flag for numbers rules out text, and a precision rules
+// out an integer.
+spec fn Format.is_meant_for(self, value: Value) -> Bool {
+  if @notation is not :plain | :localized { return types.allows(@notation.takes, value) }
+  match value {
+    :a_text => @notation == :plain
+      and @sign is none
+      and not @is_alternate
+      and not @has_zero_flag
+      and @align != :after_sign
+      and @grouping is none
+    :an_integer => @precision is none
+    :a_float => true
+  }
 }
 
 // The writers copy a fill and a length modifier as they are, so neither may end a placeholder.

@@ -1,7 +1,9 @@
-// Rules that take more than one call to state.
+// Rules that take more than one call to state, and examples of what the claims' definitions mean.
 import ./braces
+import ./common
 import ./outline
 import ./percent
+import ./specifiers { Specifier }
 import ./template { Key, Style, Template }
 import ./types { ArgumentType }
 
@@ -76,4 +78,30 @@ proof fn label_has_one_key(key: Key, position: Int, style: Style, other: Key) {
     int_reads_back(index, 0)
     int_reads_back(index + 1, 0)
   }
+}
+
+// A definition never runs, so these examples stand in for its tests.
+pub proof fn outlines_by_hand() {
+  claim outline.of("\{%%%2$5d!", :sequential) is some(found)
+    and found.ending == "!"
+    and found.placeholders.size == 1
+    and found.placeholders[0].before == "\{%"
+    and found.placeholders[0].text == "%2$5d"
+  claim outline.of(`%{{{a}}}`, :named) is some(found)
+    and found.ending == "}"
+    and found.placeholders.size == 1
+    and found.placeholders[0].before == `%{`
+    and found.placeholders[0].text == `{a}`
+  claim outline.of("5%", :sequential) is none and outline.of("a}", :named) is none
+}
+
+pub proof fn specifiers_by_hand() {
+  claim specifiers.of("%2$-08.3lf", :sequential)
+    == Specifier { width: 8, precision: 3, letter: "f" }
+  claim specifiers.of(`{a:.<12}`, :named) == Specifier { width: 12, precision: none, letter: "" }
+}
+
+pub proof fn common_texts_by_hand() {
+  claim common.is_text("%8.2f%%", :sequential)
+  claim common.is_text(`{0:5d}`, :numbered)
 }
