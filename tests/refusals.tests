@@ -1,0 +1,44 @@
+import placeholders { Key, Style, Translation, convert }
+
+fn sentence(
+  message: Str,
+  translation: Str,
+  from: Style,
+  to: Style,
+  take names: List<(Key, Text)> = [],
+) -> Text {
+  translations = [Translation { locale: "de", text: translation }]
+  _ = convert(message, translations, from, to, Map.of_pairs(names)) catch refusal {
+    return "{refusal}"
+  }
+
+  "it was converted"
+}
+
+test "a fault in a text is told with that text and the byte where it is" {
+  expect sentence("é}", "", :named, :named)
+    == "the message, at byte 2: a literal brace has to be doubled"
+  expect sentence("", "%s %1$s", :sequential, :named)
+    == "translation de, at byte 3: some placeholders are numbered and some aren't"
+  expect sentence(`{0} {0}`, "", :numbered, :sequential)
+    == "the message, at byte 4: the sequential style can't repeat an argument"
+  expect sentence(`{0} {1}`, `x {1}`, :numbered, :numbered_printf)
+    == "translation de, at byte 2: a printf style can't skip an earlier argument"
+  expect sentence(`{a:d}`, `x {a:f}`, :named, :named)
+    == "translation de, at byte 2: argument a is a float here, but an integer earlier"
+  expect sentence("%s %d", "%s %ld", :sequential, :sequential)
+    == "translation de, at byte 3: argument 1 has a different length modifier earlier"
+  expect sentence(`{0} {1}`, `{0} {1:^9}`, :numbered, :sequential)
+    == "translation de, at byte 4: the target style has no equivalent of this fill or alignment"
+  expect sentence("%s %d", "%s %.2d", :sequential, :named)
+    == "translation de, at byte 3: the target style has no equivalent of this precision on an integer"
+}
+
+test "a fault in the names is told with no place" {
+  expect sentence("%s", "", :sequential, :named, [(:index(1), "a")])
+    == "a name is preferred for argument 1, which no text uses"
+  expect sentence("%s", "", :sequential, :named, [(:index(0), "a b")])
+    == `"a b" can't be the name of an argument`
+  expect sentence("%s %s", "", :sequential, :named, [(:index(0), "arg1")])
+    == `two arguments would be named "arg1"`
+}
