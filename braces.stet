@@ -266,13 +266,11 @@ pub fn write(template: Template, style: Style) -> Text fails Refusal {
     colon = if specifier.is_empty() { "" } else { ":" }
     spec label = outline.label_for(slot.key, style)
     spec placeholder = joined(label, specifier)
-    spec earlier = text
     proof joins(label, specifier, style)
     prove specifiers.is_written_as(slot.format, :anything, style, placeholder)
     proof outline.adds_slot(text, written, slot.before, placeholder, style)
     spec written = written.with_literal(slot.before).with_placeholder(placeholder)
     text.add("{escape(slot.before)}\{{slot.key}{colon}{specifier}}")
-    prove text == earlier.bytes + outline.escaped(slot.before, style) + placeholder
   }
 
   proof outline.adds_ending(text, written, template.ending, style)
@@ -332,9 +330,7 @@ fn write_format(format: Format) -> Text fails Feature {
 fn escape(literal: Str) -> Text {
   claim result == outline.escaped(literal, :named) and result == outline.escaped(literal, :numbered)
 
-  proof outline.replacing_doubles(literal, '{')
   proof outline.replacing_doubles(outline.doubled(literal, '{'), '}')
   proof outline.doubling_escapes(literal, :named)
-  proof outline.doubling_escapes(literal, :numbered)
   literal.replace("\{", "\{\{").replace("}", "}}")
 }

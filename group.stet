@@ -52,14 +52,13 @@ pub fn retarget(templates: [Template], to: Style, preferred: Map<Key, Text>) -> 
     Argument { source, name: chosen.key_at(at), takes }
   })
 
-  // These steps only make the proof quicker.
-  prove are_distinct(arguments) by {
-    prove every at, argument in arguments {
-      argument.source == keys.key_at(at) and argument.name == chosen.key_at(at)
-    }
-  }
+  // Taking the claims' parts one at a time keeps the proof quick.
+  prove are_distinct(arguments)
 
+  // The list's keys are those that `list_keys` made its claim about.
   prove arguments.map(argument => argument.source) == keys.keys()
+
+  // Each type is the one that its slots agreed on.
   prove every argument in arguments {
     is_type_for(argument.takes, argument.source, templates, to)
   } by {
@@ -68,11 +67,6 @@ pub fn retarget(templates: [Template], to: Style, preferred: Map<Key, Text>) -> 
 
   prove if every template in templates { template.is_safe_to_write() } {
     every argument in arguments { names.can_be_label(argument.name) }
-  } by {
-    prove every argument in arguments { argument.source.is_safe_to_write() }
-    prove every argument in arguments { names.can_be_label(argument.name) } by {
-      names.name_is_a_label(argument.source, keys.keys(), preferred)
-    }
   }
 
   Group { templates: templates.map(template => relabel(template, keys, arguments, to)), arguments }

@@ -11,8 +11,6 @@ pub fn is_name(text: Str) -> Bool {
 
   first = text.chars.first() else return false
   prove if text.chars.all(is_name_char) { can_be_label(text) } by {
-    prove every char in text.chars { is_name_char(char) }
-    prove every char in text.chars { char is not '{' | '}' | ':' }
     prove every at in 0..text.size { text[at] is not '{' | '}' | ':' } by {
       if text[at] < 128 { ascii_is_a_char(text, at) }
     }

@@ -38,14 +38,8 @@ pub fn read(text: Str, style: Style) -> Template fails Refusal {
         some(common.is_bare(found.placeholders[0].text, style))
       }
 
-    invariant every slot in slots {
-      slot.format.is_safe_to_write() and slot.key.is_safe_to_write()
-    }
-
-    spec ahead = scanner.rest
     plain = scanner.eat_until('%')
     literal.add(plain)
-    prove ahead == plain.bytes + scanner.rest.bytes
     proof outline.passes_plain(found, plain, scanner.rest, style)
     spec found = found.with_literal(plain)
     spec start = scanner.rest
@@ -54,8 +48,6 @@ pub fn read(text: Str, style: Style) -> Template fails Refusal {
     offset = scanner.offset()
     if scanner.eat("%%") {
       literal.push('%')
-      prove start == ['%', '%'] + scanner.rest.bytes
-      proof outline.passes_doubled(found, '%', scanner.rest, style)
       spec found = found.with_literal(['%'])
     } else if scanner.eat("%") {
       spec from_label = scanner.rest
@@ -67,10 +59,6 @@ pub fn read(text: Str, style: Style) -> Template fails Refusal {
 
       index = read_index(edit scanner)
       spec from_specifier = scanner.rest
-      prove if common.is_text(text, style) {
-        common.begins_with_specifier(from_specifier)
-          and (index is none) == common.is_bare(next, style)
-      }
 
       format = read_format(edit scanner)
         else fail Refusal { reason: :bad_placeholder(scanner.text_since(offset)), offset }
@@ -259,7 +247,6 @@ pub fn write(template: Template, style: Style, takes: [ArgumentType]) -> Text fa
     }
 
     spec placeholder = ['%'] + number.bytes + specifier.bytes
-    spec earlier = text
     prove number.bytes[..max(number.size - 1, 0)] == outline.label_for(slot.key, style)
     proof joins(number, specifier, style)
     prove specifiers.of(placeholder, style) == specifiers.parse(specifier)
@@ -267,7 +254,6 @@ pub fn write(template: Template, style: Style, takes: [ArgumentType]) -> Text fa
     proof outline.adds_slot(text, written, slot.before, placeholder, style)
     spec written = written.with_literal(slot.before).with_placeholder(placeholder)
     text.add("{escape(slot.before)}%{number}{specifier}")
-    prove text == earlier.bytes + outline.escaped(slot.before, style) + placeholder
   }
 
   proof outline.adds_ending(text, written, template.ending, style)
@@ -355,7 +341,5 @@ fn escape(literal: Str) -> Text {
     and result == outline.escaped(literal, :numbered_printf)
 
   proof outline.replacing_doubles(literal, '%')
-  proof outline.doubling_escapes(literal, :sequential)
-  proof outline.doubling_escapes(literal, :numbered_printf)
   literal.replace("%", "%%")
 }

@@ -71,37 +71,9 @@ export fn convert(
 
   sources = read_all(message, translations, from)
   converted = group.retarget(sources, to, names)
-  prove every at, each in sources {
-    are_typed(each, converted.arguments, to)
-      and converted.templates[at].can_be_in(to) == each.can_be_in(to)
-      and (not to.is_printf or converted.templates[at].suits(types_for(to, converted.arguments)))
-  } by {
-    keeps_formats(each, converted.templates[at], converted.arguments, to)
-  }
-
+  proof formats_are_kept(sources, converted, to)
   texts = write_all(converted, to)
-  proof steps_convert(
-    message,
-    from,
-    sources[0],
-    converted.templates[0],
-    texts[0],
-    to,
-    converted.arguments,
-  )
-  prove every at, translation in translations {
-    is_converted(translation.text, from, texts[at + 1], to, converted.arguments)
-  } by {
-    steps_convert(
-      translation.text,
-      from,
-      sources[at + 1],
-      converted.templates[at + 1],
-      texts[at + 1],
-      to,
-      converted.arguments,
-    )
-  }
+  proof texts_are_converted(message, translations, from, sources, converted, texts, to)
 
   Converted {
     message: texts[0],

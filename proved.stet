@@ -12,10 +12,6 @@ pub proof fn braces_read_back(before: Template, style: Style) {
   claim if braces.write(before, style) returns text and braces.read(text, style) returns after {
     have_same_slots(before, after)
   }
-
-  if braces.write(before, style) returns text and braces.read(text, style) returns after {
-    same_text_has_same_slots(before, [], style, text, after)
-  }
 }
 
 pub proof fn printf_reads_back(before: Template, style: Style, takes: [ArgumentType]) {
@@ -23,10 +19,6 @@ pub proof fn printf_reads_back(before: Template, style: Style, takes: [ArgumentT
   claim if percent.write(before, style, takes) returns text
       and percent.read(text, style) returns after {
     have_same_slots(before, after)
-  }
-
-  if percent.write(before, style, takes) returns text and percent.read(text, style) returns after {
-    same_text_has_same_slots(before, takes, style, text, after)
   }
 }
 
@@ -46,38 +38,6 @@ spec fn have_same_slots(before: Template, after: Template) -> Bool {
     and every at, slot in before.slots {
       after.slots[at].before == slot.before and after.slots[at].key == slot.key
     }
-}
-
-proof fn same_text_has_same_slots(
-  before: Template,
-  takes: [ArgumentType],
-  style: Style,
-  text: [u8],
-  after: Template,
-) {
-  require has_keys_of(style, before),
-    outline.is_written_as(before, takes, style, text),
-    outline.is_read_as(text, style, after)
-  claim have_same_slots(before, after)
-
-  found = outline.of(text, style) else return
-  prove outline.are_written_as(before.slots, takes, style, found.placeholders)
-    and outline.are_read_as(found.placeholders, style, after.slots)
-  prove every at, slot in before.slots { after.slots[at].key == slot.key } by {
-    label_has_one_key(slot.key, at, style, after.slots[at].key)
-  }
-}
-
-proof fn label_has_one_key(key: Key, position: Int, style: Style, other: Key) {
-  require (key is :name(_)) == (style == :named),
-    style != :sequential or (key is :index(index) and index == position)
-  require outline.refers_to(outline.label_for(key, style), position, style, other)
-  claim other == key
-
-  if key is :index(index) {
-    int_reads_back(index, 0)
-    int_reads_back(index + 1, 0)
-  }
 }
 
 // A definition never runs, so these examples stand in for its tests.

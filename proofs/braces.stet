@@ -12,30 +12,16 @@ proof fn joins(label: [u8], specifier: [u8], style: Style) {
   require not style.is_printf, names.can_be_label(label), has_no_braces(specifier)
   claim outline.is_placeholder(joined(label, specifier), style)
   claim outline.split(joined(label, specifier), style) == (label, specifier)
-
-  placeholder = joined(label, specifier)
-  inside = if specifier.size == 0 { label } else { label + [':'] + specifier }
-  prove placeholder[1..placeholder.size - 1] == inside
-  prove not label.has(':')
-  prove if specifier.size > 0 { inside.find(':') == label.size }
 }
 
 proof fn second_char_is_next(text: Str, rest: Str) {
   require text.size > 0, rest == text.bytes[utf8_width(text[0])..]
   claim text.chars.get(1) == rest.chars.first()
-
-  prove text.chars.remaining()[1..] == rest.chars.remaining()
 }
 
 proof fn has_only_sizes_and_a_letter(specifier: [u8]) {
   require common.is_letter(common.after_sizes(specifier), common.has_precision(specifier), :named)
   claim every byte in specifier { byte is '0'..='9' | '.' | 'a'..='z' | 'A'..='Z' }
-
-  rest = common.after_digits(specifier)
-  prove specifier == outline.leading_digits(specifier) + rest
-  if common.has_precision(specifier) {
-    prove rest == ['.'] + outline.leading_digits(rest[1..]) + common.after_sizes(specifier)
-  }
 }
 
 proof fn has_no_alignment(text: Str) {
@@ -44,9 +30,6 @@ proof fn has_no_alignment(text: Str) {
   decreases text.size
 
   if text.size == 0 { return }
-  chars = text.chars.remaining()
-  prove chars.size > 0 and Int(chars[0]) == text[0]
   rest: Str = text.bytes[1..]
   has_no_alignment(rest)
-  prove chars[1..] == rest.chars.remaining()
 }

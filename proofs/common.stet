@@ -29,11 +29,8 @@ pub proof fn next_is_common(text: [u8], found: Outline, rest: [u8], style: Style
 
   if not is_text(text, style) or not is_at_placeholder(rest, style) { return }
   whole = outline.of(text, style) else return
-  prove outline.placeholder_end(rest, style) is not none
-  prove outline.continued(found.with_placeholder(next), rest[next.size..], style) == whole
   keeps_placeholders(found.with_placeholder(next), rest[next.size..], style)
   prove whole.placeholders[found.placeholders.size].text == next
-  prove found.placeholders.size == 0 or whole.placeholders[0] == found.placeholders[0]
 }
 
 proof fn keeps_placeholders(so_far: Outline, rest: [u8], style: Style) {
@@ -79,19 +76,13 @@ pub proof fn printf_parts_come_next(rest: [u8], next: [u8], style: Style) {
   require next.size <= rest.size, rest == next + rest[next.size..]
   claim are_printf_parts(rest[1..], is_bare(next, style))
 
-  after = after_digits(rest[1..])
   (written, specifier) = outline.split(next, style)
   others = rest[next.size..]
   prove outline.label_of(next, style) == written
   specifier_comes_next(specifier, others, style)
-  if written.size == 0 {
-    prove specifier == next[1..]
-    prove rest[1..] == specifier + others
-  } else {
-    prove next[1..] == written + ['$'] + specifier
+  if written.size == 0 {} else {
     prove rest[1..] == written + (['$'] + specifier + others)
     specifiers.digits_lead(written, ['$'] + specifier + others)
-    prove after[1..] == specifier + others
   }
 }
 
@@ -101,22 +92,4 @@ proof fn specifier_comes_next(specifier: [u8], others: [u8], style: Style) {
     is_letter(after_sizes(specifier), has_precision(specifier), style)
   claim begins_with_specifier(specifier + others)
     and not after_digits(specifier + others).starts_with("$")
-
-  digits_stay(specifier, others)
-  if has_precision(specifier) {
-    digits_stay(after_digits(specifier)[1..], others)
-    prove after_digits(specifier + others)[1..] == after_digits(specifier)[1..] + others
-  }
-
-  prove after_sizes(specifier + others) == after_sizes(specifier) + others
-}
-
-proof fn digits_stay(text: [u8], others: [u8]) {
-  require after_digits(text).size > 0
-  claim outline.leading_digits(text + others) == outline.leading_digits(text)
-  claim after_digits(text + others) == after_digits(text) + others
-
-  prove text + others == outline.leading_digits(text) + (after_digits(text) + others)
-
-  specifiers.digits_lead(outline.leading_digits(text), after_digits(text) + others)
 }

@@ -10,27 +10,10 @@ spec fn are_first_uses(keys: [Key], uses: [Key]) -> Bool {
     }
 }
 
-proof fn first_use_stays(key: Key, uses: [Key], next: Key) {
-  claim if uses.has(key) {
-    first_use(key, uses + [next]) == first_use(key, uses) and first_use(key, uses) < uses.size
-  }
-
-  claim if not uses.has(next) { first_use(next, uses + [next]) == uses.size }
-}
-
 proof fn one_more_use(before: [Key], uses: [Key], key: Key, after: [Key]) {
   require are_first_uses(before, uses)
   require after == if before.has(key) { before } else { before + [key] }
   claim are_first_uses(after, uses + [key])
-
-  prove before.has(key) == uses.has(key)
-
-  first_use_stays(key, uses, key)
-  prove every each in before {
-    first_use(each, uses + [key]) == first_use(each, uses) and first_use(each, uses) < uses.size
-  } by {
-    first_use_stays(each, uses, key)
-  }
 }
 
 proof fn uses_are_slots(key: Key, templates: [Template]) {
@@ -42,8 +25,6 @@ proof fn first_uses_are_used(keys: [Key], templates: [Template]) {
   claim every key in keys { is_used(key, templates) } by { uses_are_slots(key, templates) }
   claim every template in templates {
     every slot in template.slots { keys.has(slot.key) }
-  } by {
-    uses_are_slots(slot.key, templates)
   }
 }
 
@@ -51,16 +32,6 @@ proof fn first_uses_are_used(keys: [Key], templates: [Template]) {
 proof fn sorting_lists_keys(keys: [Key], sorted: [Key], uses: [Key]) {
   require are_first_uses(keys, uses), keeps_ties(sorted, keys, (a, b) => rank(a) < rank(b))
   claim keeps_named_order(sorted, uses)
-
-  prove every j in 0..sorted.size {
-    every i in 0..j {
-      if sorted[i] is :name(_) and sorted[j] is :name(_) {
-        appears_before(keys, sorted[i], sorted[j])
-      }
-    }
-  } by {
-    tied_items_kept_order(sorted, keys, i, j, (a, b) => rank(a) < rank(b))
-  }
 }
 
 spec fn has_slot_of_length(key: Key, length: Str, templates: [Template]) -> Bool {

@@ -5,15 +5,10 @@ proof fn ascii_is_a_char(text: Str, at: Int) {
   claim any char in text.chars { Int(char) == text[at] }
   decreases text.size
 
-  chars = text.chars.remaining()
   width = utf8_width(text[0])
-  prove utf8_whole(text, 0)
-  prove chars.size > 0 and Int(chars[0]) == utf8_point(text, 0)
   if at > 0 {
-    prove width <= at and is_utf8(text.bytes[width..])
     rest: Str = text.bytes[width..]
     ascii_is_a_char(rest, at - width)
-    prove chars[1..] == rest.chars.remaining()
   }
 }
 

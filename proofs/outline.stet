@@ -14,8 +14,6 @@ pub proof fn passes_plain(so_far: Outline, plain: [u8], rest: [u8], style: Style
 
   if plain.size > 0 {
     passes_plain(so_far.with_literal([plain[0]]), plain[1..], rest, style)
-    prove (plain + rest)[1..] == plain[1..] + rest
-    prove so_far.with_literal([plain[0]]).with_literal(plain[1..]) == so_far.with_literal(plain)
   }
 }
 
@@ -23,19 +21,12 @@ pub proof fn passes_doubled(so_far: Outline, mark: u8, rest: [u8], style: Style)
   require is_mark(mark, style)
   claim continued(so_far, [mark, mark] + rest, style)
     == continued(so_far.with_literal([mark]), rest, style)
-
-  prove ([mark, mark] + rest)[2..] == rest
 }
 
 pub proof fn passes_placeholder(so_far: Outline, placeholder: [u8], rest: [u8], style: Style) {
   require is_placeholder(placeholder, style)
   claim continued(so_far, placeholder + rest, style)
     == continued(so_far.with_placeholder(placeholder), rest, style)
-
-  text = placeholder + rest
-  prove text[1..].find_where(byte => not is_inside(byte, style)) == placeholder.size - 2
-  prove placeholder_end(text, style) == placeholder.size - 1
-  prove text[..placeholder.size] == placeholder and text[placeholder.size..] == rest
 }
 
 // A text that's complete is read the same whatever follows it.
@@ -48,15 +39,10 @@ pub proof fn passes_text(so_far: Outline, text: [u8], after: Outline, rest: [u8]
   first = text[0]
   if not is_mark(first, style) {
     passes_text(so_far.with_literal([first]), text[1..], after, rest, style)
-    prove (text + rest)[1..] == text[1..] + rest
   } else if text.size > 1 and text[1] == first {
     passes_text(so_far.with_literal([first]), text[2..], after, rest, style)
-    prove (text + rest)[2..] == text[2..] + rest
   } else if placeholder_end(text, style) is some(last) {
-    prove is_placeholder(text[..last + 1], style)
-    passes_placeholder(so_far, text[..last + 1], text[last + 1..] + rest, style)
     passes_text(so_far.with_placeholder(text[..last + 1]), text[last + 1..], after, rest, style)
-    prove text + rest == text[..last + 1] + (text[last + 1..] + rest)
   }
 }
 
@@ -71,17 +57,9 @@ pub proof fn passes_escaped(so_far: Outline, literal: [u8], rest: [u8], style: S
 
   if literal.size == 0 { return }
   first = literal[0]
-  others = escaped(literal[1..], style) + rest
   passes_escaped(so_far.with_literal([first]), literal[1..], rest, style)
   prove so_far.with_literal([first]).with_literal(literal[1..]) == so_far.with_literal(literal)
   prove literal == [first] + literal[1..]
-  if is_mark(first, style) {
-    prove escaped(literal, style) + rest == [first, first] + others
-    passes_doubled(so_far, first, others, style)
-  } else {
-    prove escaped(literal, style) + rest == [first] + others
-    passes_plain(so_far, [first], others, style)
-  }
 }
 
 pub proof fn adds_slot(text: [u8], so_far: Outline, before: [u8], placeholder: [u8], style: Style) {
@@ -111,17 +89,9 @@ pub proof fn replacing_doubles(bytes: [u8], mark: u8) {
   decreases bytes.size
 
   if bytes.find_bytes([mark]) is some(at) {
-    prove bytes[at] == mark
-    prove every i in 0..at { bytes[i] != mark } by { prove not appears_at(bytes, [mark], i) }
     nothing_to_double(bytes[..at], mark)
     replacing_doubles(bytes[at + 1..], mark)
     prove bytes == bytes[..at] + [mark] + bytes[at + 1..]
-  } else {
-    prove every i in 0..bytes.size { bytes[i] != mark } by {
-      prove not appears_at(bytes, [mark], i)
-    }
-
-    nothing_to_double(bytes, mark)
   }
 }
 

@@ -20,10 +20,6 @@ proof fn joins(label: [u8], specifier: [u8], style: Style) {
   claim outline.is_placeholder(['%'] + label + specifier, style)
   claim outline.split(['%'] + label + specifier, style)
     == (label[..max(label.size - 1, 0)], specifier)
-
-  prove (['%'] + label + specifier)[1..] == label + specifier
-  prove not specifier.has('$')
-  prove if label.size > 0 { (label + specifier).find('$') == label.size - 1 }
 }
 
 proof fn writes_what_it_can(format: Format, takes: ArgumentType) {

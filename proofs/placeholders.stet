@@ -18,7 +18,6 @@ proof fn steps_convert(
 
   before = outline.of(source, from) else return
   after = outline.of(text, to) else return
-  prove outline.are_read_as(before.placeholders, from, parsed.slots)
   prove outline.are_written_as(retargeted.slots, types_for(to, arguments), to, after.placeholders)
   prove every at, slot in parsed.slots {
     every number, argument in arguments {
@@ -36,7 +35,6 @@ proof fn steps_convert(
       }
     }
   } by {
-    prove specifiers.is_written_as(slot.format, argument.takes, to, after.placeholders[at].text)
     specifiers.carries_over(
       before.placeholders[at].text,
       from,
@@ -66,6 +64,64 @@ proof fn keeps_formats(parsed: Template, retargeted: Template, arguments: [Argum
   require group.is_retargeted(parsed, retargeted, arguments, to), are_typed(parsed, arguments, to)
   claim retargeted.can_be_in(to) == parsed.can_be_in(to)
   claim not to.is_printf or retargeted.suits(types_for(to, arguments))
+}
 
-  prove every at, slot in parsed.slots { retargeted.slots[at].format == slot.format }
+spec fn is_retargeted(sources: [Template], converted: Group, to: Style) -> Bool {
+  converted.templates.size == sources.size and every at, each in sources {
+    group.is_retargeted(each, converted.templates[at], converted.arguments, to)
+      and are_typed(each, converted.arguments, to)
+  }
+}
+
+proof fn formats_are_kept(sources: [Template], converted: Group, to: Style) {
+  require is_retargeted(sources, converted, to)
+  claim every at, each in sources {
+    converted.templates[at].can_be_in(to) == each.can_be_in(to)
+      and (not to.is_printf or converted.templates[at].suits(types_for(to, converted.arguments)))
+  } by {
+    keeps_formats(each, converted.templates[at], converted.arguments, to)
+  }
+}
+
+proof fn texts_are_converted(
+  message: Str,
+  translations: [Translation],
+  from: Style,
+  sources: [Template],
+  converted: Group,
+  texts: [Text],
+  to: Style,
+) {
+  spec arguments = converted.arguments
+
+  require sources.size == translations.size + 1,
+    texts.size == sources.size,
+    is_retargeted(sources, converted, to)
+  require outline.is_read_as(message, from, sources[0])
+  require every at, translation in translations {
+    outline.is_read_as(translation.text, from, sources[at + 1])
+  }
+
+  require every at, each in converted.templates {
+    outline.is_written_as(each, types_for(to, arguments), to, texts[at])
+  }
+
+  claim is_converted(message, from, texts[0], to, arguments) by {
+    steps_convert(message, from, sources[0], converted.templates[0], texts[0], to, arguments)
+  }
+
+  claim every at, translation in translations {
+    is_converted(translation.text, from, texts[at + 1], to, arguments)
+  } by {
+    next = at + 1
+    steps_convert(
+      translation.text,
+      from,
+      sources[next],
+      converted.templates[next],
+      texts[next],
+      to,
+      arguments,
+    )
+  }
 }

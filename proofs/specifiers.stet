@@ -43,8 +43,6 @@ pub proof fn parses_pieces(pieces: Pieces) {
   if pieces.width.size > 0 and pieces.width[0] == '0' {
     // A leading zero is skipped as a flag, which doesn't change the width.
     shifted = Pieces { ..pieces, flags: pieces.flags + ['0'], width: pieces.width[1..] }
-    prove pieces.width == ['0'] + shifted.width
-    prove shifted.joined() == pieces.joined()
     parses_pieces(shifted)
     leading_zero_is_nothing(shifted.width)
     return
@@ -54,43 +52,29 @@ pub proof fn parses_pieces(pieces: Pieces) {
   tail = pieces.grouping + pieces.precision + pieces.letters
   rest = pieces.width + tail
   start = pieces.padding.size
-  prove whole == pieces.padding + pieces.flags + rest
-  prove every byte in tail { not is_alignment(byte) }
-  prove every byte in pieces.flags + rest { not is_alignment(byte) }
   prove (whole.find_last_where(is_alignment) else -1) + 1 == start
-  prove tail.size == 0 or tail[0] is ',' | '_' | '.' or is_letter(tail[0])
   prove whole.skip(start, ascii_set("-+ #0'")) == start + pieces.flags.size
   prove whole[start + pieces.flags.size..] == rest
   digits_lead(pieces.width, tail)
   if pieces.precision.size > 0 {
     at = pieces.width.size + pieces.grouping.size
     prove rest.find('.') == at
-    prove rest[at + 1..] == pieces.precision[1..] + pieces.letters
     digits_lead(pieces.precision[1..], pieces.letters)
   } else {
     prove rest.find('.') is none
   }
-
-  prove parse(whole).width == pieces.meaning().width
-  prove parse(whole).precision == pieces.meaning().precision
-  prove parse(whole).letter == pieces.meaning().letter
 }
 
 proof fn leading_zero_is_nothing(digits: [u8]) {
   claim value_of_digits(['0'] + digits, 10) == value_of_digits(digits, 10)
   decreases digits.size
 
-  if digits.size > 0 {
-    leading_zero_is_nothing(digits[..digits.size - 1])
-    prove (['0'] + digits)[..digits.size] == ['0'] + digits[..digits.size - 1]
-  }
+  if digits.size > 0 { leading_zero_is_nothing(digits[..digits.size - 1]) }
 }
 
 pub proof fn digits_lead(digits: [u8], rest: [u8]) {
   require outline.are_digits(digits), rest.size == 0 or rest[0] is not '0'..='9'
   claim outline.leading_digits(digits + rest) == digits
-
-  prove (digits + rest).skip(0, ascii_set("0123456789")) == digits.size
 }
 
 // What a scanner consumed, given what it had left before and after.
@@ -125,9 +109,5 @@ pub proof fn spells_sizes(format: Format) {
     and value_of_digits(format.width_text(), 10) == format.width
   claim spells_precision(format.precision_text(), format.precision)
 
-  int_reads_back(format.width, 0)
-  if format.precision is some(digits) {
-    int_reads_back(digits, 0)
-    prove format.precision_text().bytes[1..] == signed_decimal(digits)
-  }
+  if format.precision is some(digits) { int_reads_back(digits, 0) }
 }
