@@ -126,17 +126,7 @@ fn read_format(specifier: Str) -> Format? {
     and common.is_letter(common.after_sizes(specifier), common.has_precision(specifier), :named)
   claim if is_common { result is not none }
 
-  prove if is_common {
-    every byte in specifier.bytes { byte is '0'..='9' | '.' | 'a'..='z' | 'A'..='Z' }
-  } by {
-    has_only_sizes_and_a_letter(specifier)
-  }
-
-  prove if is_common {
-    every char in specifier.chars { char is not '<' | '>' | '^' | '=' }
-  } by {
-    has_no_alignment(specifier)
-  }
+  proof has_no_flags(specifier)
 
   // A brace would begin a nested placeholder, which takes its width from another argument.
   if specifier.has('{') { return none }

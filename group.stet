@@ -59,16 +59,15 @@ pub fn retarget(templates: [Template], to: Style, preferred: Map<Key, Text>) -> 
   prove arguments.map(argument => argument.source) == keys.keys()
 
   // Each type is the one that its slots agreed on.
-  prove every argument in arguments {
-    is_type_for(argument.takes, argument.source, templates, to)
-  } by {
-    agreed_type_is_exact(agreed, argument.source, templates, to)
-  }
+  prove every argument in arguments { is_type_for(argument.takes, argument.source, templates, to) }
 
   prove if every template in templates { template.is_safe_to_write() } {
     every argument in arguments { names.can_be_label(argument.name) }
   }
 
+  // The order is all that's left to refuse the group for.
+  prove can_retarget(templates, keys.keys(), to, preferred)
+    == every template in templates { can_reach(template, keys.keys(), to) }
   Group { templates: templates.map(template => relabel(template, keys, arguments, to)), arguments }
 }
 
@@ -145,8 +144,6 @@ fn check_lengths(templates: [Template]) {
     invariant every key, length in lengths { has_slot_of_length(key, length, templates) }
 
     for at, slot in template.slots {
-      invariant every key, length in lengths { has_slot_of_length(key, length, templates) }
-
       if lengths.get_or_insert(slot.key, slot.format.length) != slot.format.length {
         fail template.refusal(at, :length_conflict(slot.key))
       }

@@ -128,49 +128,27 @@ fn read_format(edit scanner: Scanner) -> Format? {
   precision: Size? = if scanner.eat(".") { try formats.read_size(edit scanner) } else { none }
   spec from_length = scanner.rest
   length = scanner.eat_while(length_letters)
-  spec from_letter = scanner.rest
   prove if is_common {
     from_length == common.after_sizes(old scanner.rest)
       and (precision is not none) == common.has_precision(old scanner.rest)
   }
 
-  prove if is_common { length.size == 0 and from_letter == from_length }
+  prove if is_common { length.size == 0 and scanner.rest == from_length }
   letter = "{try scanner.next()}"
-  prove if is_common { letter == from_letter.bytes[..1] }
+  prove if is_common { letter == from_length.bytes[..1] }
   notation = try Notation.all.first_where(notation => notation.in_printf == letter)
-  spec width_digits = outline.leading_digits(from_width)
-  spec point = eaten(from_precision, from_length)
-  prove old scanner.rest == flags.bytes + from_width.bytes
-  prove from_precision == point + from_length.bytes
-  prove are_modifiers(point)
-  prove from_length == length.bytes + from_letter.bytes
-  prove letter.size == 1 and outline.is_closing(letter[0], :sequential)
-  prove from_letter == letter.bytes + scanner.rest.bytes
-  spec modifiers = flags.bytes + width_digits + point + length.bytes
-  prove are_modifiers(modifiers)
-  prove old scanner.rest == modifiers + letter.bytes + scanner.rest.bytes
-  prove eaten(old scanner.rest, scanner.rest) == modifiers + letter.bytes
-  prove specifiers.spells_precision(point, precision)
   spec pieces = Pieces {
     padding: [],
     flags,
-    width: width_digits,
+    width: outline.leading_digits(from_width),
     grouping: [],
-    precision: point,
+    precision: eaten(from_precision, from_length),
     letters: length.bytes + letter.bytes,
   }
 
-  prove pieces.joined() == modifiers + letter.bytes
-
-  // These steps only make the proof quicker.
-  prove pieces.are_sound() by {
-    prove specifiers.are_flags(flags)
-    prove every byte in length.bytes { specifiers.is_letter(byte) }
-    prove every byte in pieces.letters { specifiers.is_letter(byte) }
-  }
-
-  proof specifiers.parses_pieces(pieces)
-  prove pieces.meaning().letter == letter
+  prove from_precision == pieces.precision + from_length.bytes
+  prove letter.size == 1 and from_length == pieces.letters + scanner.rest.bytes
+  proof pieces_are_a_specifier(old scanner.rest, pieces, precision, length, letter[0], scanner.rest)
   if not allows_length(notation, length)
       or not flags.bytes.all(flag => allows_flag(notation, flag)) {
     return none

@@ -33,3 +33,17 @@ proof fn has_no_alignment(text: Str) {
   rest: Str = text.bytes[1..]
   has_no_alignment(rest)
 }
+
+proof fn has_no_flags(specifier: Str) {
+  claim if common.is_letter(
+    common.after_sizes(specifier),
+    common.has_precision(specifier),
+    :named,
+  ) {
+    (every byte in specifier.bytes { byte is '0'..='9' | '.' | 'a'..='z' | 'A'..='Z' })
+      and every char in specifier.chars { char is not '<' | '>' | '^' | '=' }
+  } by {
+    has_only_sizes_and_a_letter(specifier)
+    has_no_alignment(specifier)
+  }
+}

@@ -28,9 +28,7 @@ pub proof fn next_is_common(text: [u8], found: Outline, rest: [u8], style: Style
   }
 
   if not is_text(text, style) or not is_at_placeholder(rest, style) { return }
-  whole = outline.of(text, style) else return
   keeps_placeholders(found.with_placeholder(next), rest[next.size..], style)
-  prove whole.placeholders[found.placeholders.size].text == next
 }
 
 proof fn keeps_placeholders(so_far: Outline, rest: [u8], style: Style) {

@@ -39,24 +39,3 @@ spec fn has_slot_of_length(key: Key, length: Str, templates: [Template]) -> Bool
     any slot in template.slots { slot.key == key and slot.format.length == length }
   }
 }
-
-proof fn agreed_type_is_exact(
-  agreed: Map<Key, ArgumentType>,
-  key: Key,
-  templates: [Template],
-  to: Style,
-) {
-  require is_used(key, templates)
-  require every template in templates {
-    every slot in template.slots { is_satisfied(slot, agreed) }
-  }
-
-  require every each, takes in agreed {
-    every value: Value {
-      if suits(value, each, templates) { types.allows(takes, value) }
-    }
-  }
-
-  claim agreed.get(key) is some(open)
-    and is_type_for(if to.is_printf { types.exact(open) } else { open }, key, templates, to)
-}

@@ -59,7 +59,6 @@ pub proof fn passes_escaped(so_far: Outline, literal: [u8], rest: [u8], style: S
   first = literal[0]
   passes_escaped(so_far.with_literal([first]), literal[1..], rest, style)
   prove so_far.with_literal([first]).with_literal(literal[1..]) == so_far.with_literal(literal)
-  prove literal == [first] + literal[1..]
 }
 
 pub proof fn adds_slot(text: [u8], so_far: Outline, before: [u8], placeholder: [u8], style: Style) {
@@ -91,7 +90,6 @@ pub proof fn replacing_doubles(bytes: [u8], mark: u8) {
   if bytes.find_bytes([mark]) is some(at) {
     nothing_to_double(bytes[..at], mark)
     replacing_doubles(bytes[at + 1..], mark)
-    prove bytes == bytes[..at] + [mark] + bytes[at + 1..]
   }
 }
 

@@ -29,3 +29,31 @@ proof fn writes_what_it_can(format: Format, takes: ArgumentType) {
     made_explicit(format, takes).can_be_in_printf() == format.can_be_in_printf()
   }
 }
+
+// What `read_format` consumed, piece by piece, is one specifier with those pieces' meaning.
+proof fn pieces_are_a_specifier(
+  before: [u8],
+  pieces: Pieces,
+  precision: Size?,
+  length: [u8],
+  letter: u8,
+  after: [u8],
+) {
+  require pieces.padding == [], pieces.grouping == [], pieces.letters == length + [letter]
+  require specifiers.are_flags(pieces.flags), outline.are_digits(pieces.width)
+  require specifiers.spells_precision(pieces.precision, precision)
+  require every byte in length { length_letters.has(byte) }
+  require outline.is_closing(letter, :sequential)
+  require before == pieces.flags + (pieces.width + (pieces.precision + (pieces.letters + after)))
+
+  spec specifier = eaten(before, after)
+  claim before == specifier + after and is_specifier(specifier)
+  claim specifiers.parse(specifier) == pieces.meaning() and pieces.meaning().letter == [letter]
+
+  modifiers = pieces.flags + pieces.width + pieces.precision + length
+  prove are_modifiers(pieces.precision)
+  prove are_modifiers(modifiers)
+  prove specifier == modifiers + [letter] and specifier == pieces.joined()
+  prove every byte in pieces.letters { specifiers.is_letter(byte) }
+  specifiers.parses_pieces(pieces)
+}

@@ -60,12 +60,6 @@ spec fn are_typed(parsed: Template, arguments: [Argument], to: Style) -> Bool {
   }
 }
 
-proof fn keeps_formats(parsed: Template, retargeted: Template, arguments: [Argument], to: Style) {
-  require group.is_retargeted(parsed, retargeted, arguments, to), are_typed(parsed, arguments, to)
-  claim retargeted.can_be_in(to) == parsed.can_be_in(to)
-  claim not to.is_printf or retargeted.suits(types_for(to, arguments))
-}
-
 spec fn is_retargeted(sources: [Template], converted: Group, to: Style) -> Bool {
   converted.templates.size == sources.size and every at, each in sources {
     group.is_retargeted(each, converted.templates[at], converted.arguments, to)
@@ -78,8 +72,6 @@ proof fn formats_are_kept(sources: [Template], converted: Group, to: Style) {
   claim every at, each in sources {
     converted.templates[at].can_be_in(to) == each.can_be_in(to)
       and (not to.is_printf or converted.templates[at].suits(types_for(to, converted.arguments)))
-  } by {
-    keeps_formats(each, converted.templates[at], converted.arguments, to)
   }
 }
 

@@ -52,7 +52,6 @@ pub proof fn parses_pieces(pieces: Pieces) {
   tail = pieces.grouping + pieces.precision + pieces.letters
   rest = pieces.width + tail
   start = pieces.padding.size
-  prove (whole.find_last_where(is_alignment) else -1) + 1 == start
   prove whole.skip(start, ascii_set("-+ #0'")) == start + pieces.flags.size
   prove whole[start + pieces.flags.size..] == rest
   digits_lead(pieces.width, tail)
@@ -108,6 +107,4 @@ pub proof fn spells_sizes(format: Format) {
   claim outline.are_digits(format.width_text())
     and value_of_digits(format.width_text(), 10) == format.width
   claim spells_precision(format.precision_text(), format.precision)
-
-  if format.precision is some(digits) { int_reads_back(digits, 0) }
 }
