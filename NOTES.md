@@ -9,10 +9,12 @@
 ## Rules that must always hold
 1. Each value prints in the slot where it printed before, in the message and in every translation.
 2. An argument has the same name or number in every translation, and no two arguments share one.
-3. A text that reorders, repeats or skips arguments is refused for the sequential style.
+3. A text that reorders, repeats or skips arguments is refused for the sequential style. One that skips an argument is refused for `%1$s` too.
 4. Literal braces and percent signs still print as themselves.
-5. An argument has one type, which every one of its slots can print.
+5. An argument has one type, which every one of its slots can print. For braces, it's no narrower than they ask.
 6. Width and precision are carried over. What the target style can't say is refused, and never dropped.
+7. The list has just the arguments that some slot uses. Numbered ones keep their order, and named ones are listed as they first appear.
+8. A group is only refused for one of the faults in refusal.stet.
 
 ## Other rules
 - A name begins with a letter or `_`, and goes on with letters, marks, digits, `_` and `-`, in any script. Names are compared byte for byte.

@@ -70,13 +70,25 @@ A converted slot prints what the source did, with these exceptions:
 
 ## What's proved, and what's tested
 
-These are proved for every group that's converted, from the point where its texts have been read to the point where they're written:
+These are proved of `convert`, from the texts that you pass to the texts that it returns:
 
-- Every slot refers to the same argument as before, and keeps its format and the literal text around it.
-- An argument has one name and one number in all the texts, and no two arguments share one. Preferred names are used, and numbered arguments keep their order.
-- For the sequential style, each text's slots take the arguments one by one from the first, so nothing is reordered, repeated or skipped. The check of the order refuses a text exactly when the target can't reach its arguments.
-- An argument's type suits the type that each of its slots asks for, and two types conflict only if no value has both.
+- **Literals.** Each text prints the same literal bytes as its own source, around the same number of slots. So braces and percent signs still print as themselves.
+- **Slots.** Each slot takes the argument that it took before, by the one name or number that the argument has in every text. A sequential text takes the arguments one by one from the first.
+- **Formats.** Each slot keeps its width, precision and letter, and that letter can print its argument's type. The only changes are that `%s` loses its letter, `%i` and `%u` become `d`, `%.2x` becomes `{0:02x}`, and an untyped slot gets a letter for printf, where a float with no precision gets 15 digits.
+- **Arguments.** The list has just the arguments that some slot uses, once each, in the order and with the names that are given above. No two share a name. `takes` allows just the values that all of the argument's slots do, or for printf the first of text, integer and float that they allow.
+- **Refusals.** If its texts can be read, a group is refused exactly when it has a fault in its preferred names, types that conflict, length modifiers that conflict for printf, an order that the target can't reach, or a format that the target can't say.
+- **Reading.** A text can be read if its literal marks are doubled, all or none of its slots are numbered or named, and each has at most a width, a precision and a letter that both formatters have, as in `%2$8.2f` or `{count:5d}`. That's for numbers below 2^31, and no precision on an integer.
+- `convert` ends on any input.
 
-`convert` is also proved to end on any input.
+It's also proved that if a text that the package wrote is read again, it has the literals and the arguments that it was written from (proved.stet).
 
-Reading and writing the texts is only tested. That includes escaping braces and percent signs, working out the type that a format asks for, and carrying over width, precision and flags. Generated groups are compared with a model of what they print, and over 45,000 formats with the real `snprintf` and `str.format` (test/hosts.sh). Four internal lookups are checked at run time, and no other index or sum in this package can fail.
+The claims rest on outline.stet and specifiers.stet, which say how a formatter divides up a text, and share no code with the readers and writers. No proof can show that they match the real formatters.
+
+These are only tested:
+
+- Reading and writing fill, alignment, signs, `#`, `0`, thousands separators and length modifiers. The proofs about an untyped slot's type and about refusals take those as they were read.
+- That texts with those, or with `%i`, `%u`, `{0:b}`, `{0:n}`, `{0:%}` or `%.2x`, can be read at all, and that a format which its formatter rejects is refused.
+- Which texts count as names. It's proved only that a name isn't empty and has no brace or colon.
+- Which reason, locale and offset a refusal has.
+
+Generated groups, with bare and numbered slots, widths, mixed types and preferred names, are compared with a model of what they print and why they're refused. Over 45,000 formats are compared with the real `snprintf` and `str.format` (test/hosts.sh). Four internal lookups are checked at run time, and no other index or sum in this package can fail.
