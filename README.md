@@ -74,10 +74,10 @@ These are proved of `convert`, from the texts that you pass to the texts that it
 
 - **Literals.** Each text prints the same literal bytes as its own source, around the same number of slots. So braces and percent signs still print as themselves.
 - **Slots.** Each slot takes the argument that it took before, by the one name or number that the argument has in every text. A sequential text takes the arguments one by one from the first.
-- **Formats.** Each slot keeps its width, precision and letter, and that letter can print its argument's type. The only changes are that `%s` loses its letter, `%i` and `%u` become `d`, `%.2x` becomes `{0:02x}`, and an untyped slot gets a letter for printf, where a float with no precision gets 15 digits.
+- **Formats.** Each slot keeps its width, precision and letter, and that letter can print its argument's type. The only changes are between printf and braces. For braces, `%s` loses its letter, `%i` and `%u` become `d`, and the precision of `%.2x` becomes a width. For printf, an untyped slot gets its type's letter, and 15 digits if it's a float with no precision.
 - **Arguments.** The list has just the arguments that some slot uses, once each, in the order and with the names that are given above. No two share a name. `takes` allows just the values that all of the argument's slots do, or for printf the first of text, integer and float that they allow.
 - **Refusals.** If its texts can be read, a group is refused exactly when it has a fault in its preferred names, types that conflict, length modifiers that conflict for printf, an order that the target can't reach, or a format that the target can't say.
-- **Reading.** A text can be read if its literal marks are doubled, all or none of its slots are numbered or named, and each has at most a width, a precision and a letter that both formatters have, as in `%2$8.2f` or `{count:5d}`. That's for numbers below 2^31, and no precision on an integer.
+- **Reading.** A text can be read if its literal marks are doubled, its slots are all validly named, all numbered or all bare, as its style allows, and each has at most a width, a precision and one of the letters `scdoxXfFeEgG`, as in `%2$8.2f` or `{count:5d}`. That's for numbers below 2^31, and no precision on an integer.
 - `convert` ends on any input.
 
 It's also proved that if a text that the package wrote is read again, it has the literals and the arguments that it was written from (proved.stet).
