@@ -65,10 +65,7 @@ pub fn retarget(templates: [Template], to: Style, preferred: Map<Key, Text>) -> 
     every argument in arguments { names.can_be_label(argument.name) }
   }
 
-  // The order is all that's left to refuse the group for.
-  prove can_retarget(templates, keys.keys(), to, preferred)
-    == every template in templates { can_reach(template, keys.keys(), to) }
-  Group { templates: templates.map(template => relabel(template, keys, arguments, to)), arguments }
+  Group { templates: relabel_all(templates, keys, arguments, to), arguments }
 }
 
 // Numbered arguments stay in their order, and named ones are listed as they first appear.
@@ -155,6 +152,19 @@ fn check_lengths(templates: [Template]) {
       lengths.get(slot.key) is some(length) and length == slot.format.length
     }
   }
+}
+
+fn relabel_all(
+  templates: [Template],
+  keys: Set<Key>,
+  arguments: [Argument],
+  to: Style,
+) -> List<Template> {
+  require keys.size == arguments.size
+  proved require every at, argument in arguments { argument.source == keys.key_at(at) }
+  claim succeeds == every template in templates { can_reach(template, keys.keys(), to) }
+
+  templates.map(template => relabel(template, keys, arguments, to))
 }
 
 fn relabel(template: Template, keys: Set<Key>, arguments: [Argument], to: Style) -> Template {
