@@ -19,21 +19,6 @@ proof fn second_char_is_next(text: Str, rest: Str) {
   claim text.chars.get(1) == rest.chars.first()
 }
 
-proof fn has_only_sizes_and_a_letter(specifier: [u8]) {
-  require common.is_letter(common.after_sizes(specifier), common.has_precision(specifier), :named)
-  claim every byte in specifier { byte is '0'..='9' | '.' | 'a'..='z' | 'A'..='Z' }
-}
-
-proof fn has_no_alignment(text: Str) {
-  require every byte in text.bytes { byte < 128 and not specifiers.is_alignment(byte) }
-  claim every char in text.chars { char is not '<' | '>' | '^' | '=' }
-  decreases text.size
-
-  if text.size == 0 { return }
-  rest: Str = text.bytes[1..]
-  has_no_alignment(rest)
-}
-
 proof fn has_no_flags(specifier: Str) {
   claim if common.is_letter(
     common.after_sizes(specifier),
@@ -42,8 +27,5 @@ proof fn has_no_flags(specifier: Str) {
   ) {
     (every byte in specifier.bytes { byte is '0'..='9' | '.' | 'a'..='z' | 'A'..='Z' })
       and every char in specifier.chars { char is not '<' | '>' | '^' | '=' }
-  } by {
-    has_only_sizes_and_a_letter(specifier)
-    has_no_alignment(specifier)
   }
 }

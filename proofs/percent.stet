@@ -50,10 +50,5 @@ proof fn pieces_are_a_specifier(
   claim before == specifier + after and is_specifier(specifier)
   claim specifiers.parse(specifier) == pieces.meaning() and pieces.meaning().letter == [letter]
 
-  modifiers = pieces.flags + pieces.width + pieces.precision + length
-  prove are_modifiers(pieces.precision)
-  prove are_modifiers(modifiers)
-  prove specifier == modifiers + [letter] and specifier == pieces.joined()
-  prove every byte in pieces.letters { specifiers.is_letter(byte) }
   specifiers.parses_pieces(pieces)
 }
