@@ -53,6 +53,18 @@ test "length modifiers are kept for printf, where they have to agree" {
   }
 }
 
+test "a wide character isn't a long, though both are written with an l" {
+  expect alone("%1$ld %1$lc", :numbered_printf, :numbered_printf) fails Refusal {
+    reason: :length_conflict(:index(0)),
+    offset: 6,
+    ..,
+  }
+}
+
+test "ll and q are the same length" {
+  expect texts_of(together(["%lld", "%qd"], :sequential, :numbered_printf)) == ["%1$lld", "%1$qd"]
+}
+
 test "a notation that printf lacks is kept for braces and refused for printf" {
   letter = each("b", "%", "n")
   expect alone("\{a:{letter}}", :named, :numbered) == "\{0:{letter}}"
