@@ -22,7 +22,7 @@
 - Locales are only labels. They aren't checked, and may repeat.
 - One text can't mix `%s` with `%1$s`, or `{}` with `{0}`, but texts of one group may differ.
 - `%c` and `{0:c}` take an integer, which is a code point. `{0:f}` takes only a float, though Python would also print an integer there.
-- Length modifiers, as in `%lld`, are kept between the printf styles, where one argument's have to agree. They're dropped for braces.
+- Length modifiers, as in `%lld`, are kept between the printf styles, where one argument's slots have to be for the same C type, signed or not. So `%lld` goes with `%qx`, and `%ld` doesn't go with `%lc`. They're dropped for braces.
 - An untyped placeholder with a sign, `#`, `0`, `=` or a thousands separator is taken to be for a number, and one with a precision for text or a float.
 - A flag that C ignores or doesn't define for its letter, as in `%05s` or "50% off", is refused. So is a brace format that Python rejects for every value.
 - "50% done" in a printf style is read as printf reads it, with the placeholder `% d`.

@@ -80,6 +80,15 @@ table open_type(is_numeric: Bool, has_precision: Bool) -> ArgumentType {
   true  | true  => :float
 }
 
+// What a length modifier means. The "l" of "%lc" and "%ls" is for wide characters, and not a long.
+pub type Length = wide | modifier(Text)
+
+// Slots of one type take the same C type only if they agree on this.
+pub fn Format.c_length(self) -> Length {
+  if @length == "l" and @notation is :character | :string { return :wide }
+  :modifier(if @length == "q" { "ll" } else { @length })
+}
+
 pub fn Notation.is_unsigned(self) -> Bool { self is :unsigned | :octal | :hex | :upper_hex }
 
 const digits = ascii_set("0123456789")

@@ -1,6 +1,7 @@
 // Builds one list of arguments for a message and its translations, and points every slot at it.
 part group_rules, proofs/group
 
+import ./formats { Length }
 import ./names
 import ./order
 import ./template { Key, Slot, Style, Template }
@@ -136,12 +137,13 @@ fn reconcile_types(templates: [Template]) -> Map<Key, ArgumentType> {
 fn check_lengths(templates: [Template]) {
   claim succeeds == lengths_agree(templates)
 
-  var lengths = Map<Key, Text>()
+  var lengths = Map<Key, Length>()
   for template in templates {
     invariant every key, length in lengths { has_slot_of_length(key, length, templates) }
 
     for at, slot in template.slots {
-      if lengths.get_or_insert(slot.key, slot.format.length) != slot.format.length {
+      here = slot.format.c_length()
+      if lengths.get_or_insert(slot.key, here) != here {
         fail template.refusal(at, :length_conflict(slot.key))
       }
     }
@@ -149,7 +151,7 @@ fn check_lengths(templates: [Template]) {
 
   prove every template in templates {
     every slot in template.slots {
-      lengths.get(slot.key) is some(length) and length == slot.format.length
+      lengths.get(slot.key) is some(length) and length == slot.format.c_length()
     }
   }
 }

@@ -145,13 +145,13 @@ spec fn types_agree(templates: [Template]) -> Bool {
 spec fn lengths_agree(templates: [Template]) -> Bool {
   opaque
   every template in templates {
-    every slot in template.slots { has_length(slot.key, slot.format.length, templates) }
+    every slot in template.slots { has_length(slot.key, slot.format.c_length(), templates) }
   }
 }
 
-spec fn has_length(key: Key, length: Str, templates: [Template]) -> Bool {
+spec fn has_length(key: Key, length: Length, templates: [Template]) -> Bool {
   every template in templates {
-    every slot in template.slots { slot.key != key or slot.format.length == length }
+    every slot in template.slots { slot.key != key or slot.format.c_length() == length }
   }
 }
 

@@ -13,7 +13,7 @@ pub type Reason =
   | bad_name(Text)  // A preferred name can't be written as a placeholder.
   | duplicate_name(Text)  // Two arguments would have this name.
   | type_conflict(Key, ArgumentType, ArgumentType)  // The type so far, and then this slot's.
-  | length_conflict(Key)  // C would read one argument at two sizes, as with "%d" and "%ld".
+  | length_conflict(Key)  // C would read one argument as two types, as with "%d" and "%ld".
   | no_equivalent(Feature)  // The target style can't print what this slot does.
 
 pub table Feature | description: Str {
@@ -51,7 +51,7 @@ fn describe(reason: Reason) -> Text {
     :type_conflict(key, earlier, here) => {
       "argument {key} is {here.description} here, but {earlier.description} earlier"
     }
-    :length_conflict(key) => "argument {key} has a different length modifier earlier"
+    :length_conflict(key) => "argument {key} has a different C type earlier"
     :no_equivalent(feature) => "the target style has no equivalent of {feature.description}"
   }
 }

@@ -34,8 +34,8 @@ proof fn sorting_lists_keys(keys: [Key], sorted: [Key], uses: [Key]) {
   claim keeps_named_order(sorted, uses)
 }
 
-spec fn has_slot_of_length(key: Key, length: Str, templates: [Template]) -> Bool {
+spec fn has_slot_of_length(key: Key, length: Length, templates: [Template]) -> Bool {
   any template in templates {
-    any slot in template.slots { slot.key == key and slot.format.length == length }
+    any slot in template.slots { slot.key == key and slot.format.c_length() == length }
   }
 }

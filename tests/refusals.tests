@@ -27,7 +27,7 @@ test "a fault in a text is told with that text and the byte where it is" {
   expect sentence(`{a:d}`, `x {a:f}`, :named, :named)
     == "translation de, at byte 2: argument a is a float here, but an integer earlier"
   expect sentence("%s %d", "%s %ld", :sequential, :sequential)
-    == "translation de, at byte 3: argument 1 has a different length modifier earlier"
+    == "translation de, at byte 3: argument 1 has a different C type earlier"
   expect sentence(`{0} {1}`, `{0} {1:^9}`, :numbered, :sequential)
     == "translation de, at byte 4: the target style has no equivalent of this fill or alignment"
   expect sentence("%s %d", "%s %.2d", :sequential, :named)
