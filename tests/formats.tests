@@ -67,6 +67,18 @@ test "a width from an argument, or a format that its formatter rejects, is refus
   expect alone(printf, :sequential, :named) fails Refusal { reason: :bad_placeholder(_), .. }
 }
 
+test "a precision that the target's formatter would reject isn't carried over" {
+  expect alone(`{0:.3000000000}`, :numbered, :sequential) fails Refusal {
+    reason: :bad_placeholder(_),
+    ..,
+  }
+
+  expect alone("%.3000000000f", :sequential, :numbered) fails Refusal {
+    reason: :bad_placeholder(_),
+    ..,
+  }
+}
+
 test "a nested or invalid brace format is refused" {
   braces = each(`{0:{1}}`, `{0:{<5}`, `{0:.f}`, `{0:.2d}`, `{0:=5s}`, `{0:.99999999999999999999}`)
   expect alone(braces, :numbered, :named) fails Refusal { reason: :bad_placeholder(_), .. }
