@@ -44,6 +44,10 @@ pub table Sign | symbol: Str {
 // What separates thousands. The first two are str.format's, and the last is printf's.
 pub type Grouping = comma | underscore | by_locale
 
+// A width or a precision has to fit in C's int. printf fails on a larger one or ignores it, and
+// str.format fails on a larger precision for a float.
+pub type Extent = Size where it < 1 << 31
+
 // These fields mean what they do in str.format, which can say nearly all that printf can.
 pub data Format {
   notation: Notation = :plain,
@@ -54,9 +58,9 @@ pub data Format {
   is_alternate: Bool = false,    // This is "#", for a prefix such as "0x" or a point that stays.
   has_octal_zero: Bool = false,  // This is "%#o", whose prefix is "0" and not "0o".
   has_zero_flag: Bool = false,
-  width: Size = 0,
+  width: Extent = 0,
   grouping: Grouping? = none,
-  precision: Size? = none,  // Only printf has one for integers, where it's the fewest digits.
+  precision: Extent? = none,  // Only printf has one for integers, where it's the fewest digits.
 }
 
 // Returns the type of the values that this format is meant for.

@@ -1,4 +1,4 @@
-import placeholders { Feature, Refusal }
+import placeholders { Feature, Refusal, Style }
 import ./helpers { alone, texts_of, together }
 
 test "width and precision are carried over in both directions" {
@@ -74,6 +74,24 @@ test "a precision that the target's formatter would reject isn't carried over" {
   }
 
   expect alone("%.3000000000f", :sequential, :numbered) fails Refusal {
+    reason: :bad_placeholder(_),
+    ..,
+  }
+}
+
+test "a width or a precision is carried over exactly when it fits in C's int" {
+  (pattern, from) = each(
+    ("%Nd", Style.sequential),
+    ("%.Nx", Style.sequential),
+    ("%1$.Nf", Style.numbered_printf),
+    (`{0:N}`, Style.numbered),
+    (`{a:.Nf}`, Style.named),
+  )
+
+  to = each(Style.all)
+  expect alone(pattern.replace("N", "2147483647"), from, to)
+    == alone(pattern.replace("N", "77"), from, to).replace("77", "2147483647")
+  expect alone(pattern.replace("N", "2147483648"), from, to) fails Refusal {
     reason: :bad_placeholder(_),
     ..,
   }
