@@ -58,6 +58,7 @@ Any text may leave off the last arguments. As a source, either printf style acce
 - Texts that disagree about a type, such as `%d` and `%s`.
 - A preferred name that's invalid, is used twice, or is for no argument.
 - A format that the target can't say, such as `{0:^9}` or `{0:,}` for printf, or `%.2d` or `%'d` for braces.
+- A width, a precision or a printf argument's number of 2^31 or more, which C's `int` can't hold.
 - Syntax that it doesn't read, such as `%*d`, `%p`, `%@`, `{0!r}`, `{user.name}`, .NET's `{0,5}` and ICU's plurals.
 
 ## Where the formatters differ

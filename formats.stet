@@ -98,17 +98,17 @@ pub fn Notation.is_unsigned(self) -> Bool { self is :unsigned | :octal | :hex | 
 const digits = ascii_set("0123456789")
 
 // Reads a width or a precision. It's 0 if there are no digits, and none if it's too large to hold.
-pub fn read_size(edit scanner: Scanner) -> Size? {
+pub fn read_size(edit scanner: Scanner) -> Extent? {
   spec run = outline.leading_digits(old scanner.rest)
   claim old scanner.rest == run + scanner.rest.bytes
   claim if result is some(size) {
     size == value_of_digits(run, 10)
   } else {
-    value_of_digits(run, 10) > 1 << 56
+    value_of_digits(run, 10) >= 1 << 31
   }
 
   number = scanner.eat_while(digits)
-  if number.is_empty() { 0 } else { Size.of(try number.to_int()) }
+  if number.is_empty() { 0 } else { Extent.of(try number.to_int()) }
 }
 
 // Both styles write a width and a precision alike.

@@ -3,7 +3,7 @@ part proofs/percent
 
 import scan { Scanner }
 import ./common
-import ./formats { Align, Format, Notation }
+import ./formats { Align, Extent, Format, Notation }
 import ./outline
 import ./refusal { Feature, Refusal }
 import ./specifiers { Pieces, eaten }
@@ -125,7 +125,7 @@ fn read_format(edit scanner: Scanner) -> Format? {
   spec from_width = scanner.rest
   width = try formats.read_size(edit scanner)
   spec from_precision = scanner.rest
-  precision: Size? = if scanner.eat(".") { try formats.read_size(edit scanner) } else { none }
+  precision: Extent? = if scanner.eat(".") { try formats.read_size(edit scanner) } else { none }
   spec from_length = scanner.rest
   length = scanner.eat_while(length_letters)
   prove if is_common {

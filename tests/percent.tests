@@ -62,7 +62,7 @@ test "one text can't number only some placeholders" {
 
 test "a percent sign that begins no placeholder is refused" {
   expect alone(
-    each("5%", "5%!", "5%é", "5%0$s", "5%1$", "5%n", "5%(a)s"),
+    each("5%", "5%!", "5%é", "5%0$s", "5%2147483648$s", "5%1$", "5%n", "5%(a)s"),
     :sequential,
     :named,
   ) fails Refusal { reason: :bad_placeholder(_), offset: 1, .. }
