@@ -67,3 +67,11 @@ test "a percent sign that begins no placeholder is refused" {
     :named,
   ) fails Refusal { reason: :bad_placeholder(_), offset: 1, .. }
 }
+
+test "a text with a NUL byte is refused for printf, which would stop there" {
+  expect together([`{0}`, "é\0\{0}"], :numbered, :sequential) fails Refusal {
+    locale: "t1",
+    offset: 2,
+    ..,
+  }
+}
