@@ -13,6 +13,14 @@ VALUES = {
     "float": [0.0, 2.5, -0.125, 1234567.891, 1e-7, 3e20],
 }
 
+SLOTS = {
+    Style.sequential: "%s",
+    Style.numbered_printf: "%1$s",
+    Style.numbered: "{0}",
+    Style.named: "{arg0}",
+}
+PRINTF_STYLES = (Style.sequential, Style.numbered_printf)
+
 
 def c_format(template, *values):
     arguments = [
@@ -56,6 +64,16 @@ def printed_by_python(template):
         except (ValueError, OverflowError):
             pass
     return printed
+
+
+def around_a_slot(character, style):
+    marks = "%" if style in PRINTF_STYLES else "{}"
+    literal = character * 2 if character in marks else character
+    return literal + SLOTS[style] + literal
+
+
+def printed(template, style):
+    return c_format(template, "ab") if style in PRINTF_STYLES else template.format("ab", arg0="ab")
 
 
 def printf_templates():
@@ -121,6 +139,19 @@ class Formatters(unittest.TestCase):
                 else:
                     self.assertEqual(got, expected, (braces, printf))
         self.assertGreater(carried, 10_000)
+
+    def test_a_literal_is_carried_over_exactly_when_both_formatters_print_it(self):
+        characters = [chr(code) for code in [*range(256), 0x2028, 0xFEFF, 0xFF05, 0x1F600]]
+        for character, source, target in itertools.product(characters, SLOTS, SLOTS):
+            expected = f"{character}ab{character}"
+            both_print = all(
+                printed(around_a_slot(character, style), style) == expected
+                for style in (source, target)
+            )
+            converted, _ = attempt(around_a_slot(character, source), source, target)
+            self.assertEqual(converted is not None, both_print, (character, source, target))
+            if converted is not None:
+                self.assertEqual(printed(converted, target), expected, (character, source, target))
 
     def test_a_group_prints_the_same_there_and_back(self):
         texts = ["%s paid %6.2f {%d%%}", "{%3$03d%%} %2$.1f von %1$-6s!"]
