@@ -59,6 +59,7 @@ Any text may leave off the last arguments. As a source, either printf style acce
 - A preferred name that's invalid, is used twice, or is for no argument.
 - A format that the target can't say, such as `{0:^9}` or `{0:,}` for printf, or `%.2d` or `%'d` for braces.
 - A width, a precision or a printf argument's number of 2^31 or more, which C's `int` can't hold.
+- A NUL byte, if either style is printf's, since C stops printing there.
 - Syntax that it doesn't read, such as `%*d`, `%p`, `%@`, `{0!r}`, `{user.name}`, .NET's `{0,5}` and ICU's plurals.
 
 ## Where the formatters differ
@@ -77,7 +78,7 @@ These are proved of `convert`, from the texts that you pass to the texts that it
 - **Slots.** Each slot takes the argument that it took before, by the one name or number that the argument has in every text. A sequential text takes the arguments one by one from the first.
 - **Formats.** Each slot keeps its width, precision and letter, and that letter can print its argument's type. The only changes are between printf and braces. For braces, `%s` loses its letter, `%i` and `%u` become `d`, and the precision of `%.2x` becomes a width. For printf, an untyped slot gets its type's letter, and 15 digits if it's a float with no precision.
 - **Arguments.** The list has just the arguments that some slot uses, once each, in the order and with the names that are given above. No two share a name. `takes` allows just the values that all of the argument's slots do, or for printf the first of text, integer and float that they allow.
-- **Refusals.** If its texts can be read, a group is refused exactly when it has a fault in its preferred names, types that conflict, length modifiers that conflict for printf, an order that the target can't reach, or a format that the target can't say.
+- **Refusals.** If its texts can be read, a group is refused exactly when it has a fault in its preferred names, types that conflict, a NUL byte or conflicting length modifiers for printf, an order that the target can't reach, or a format that the target can't say.
 - **Reading.** A text can be read if its literal marks are doubled, its slots are all validly named, all numbered or all bare, as its style allows, and each has at most a width, a precision and one of the letters `scdoxXfFeEgG`, as in `%2$8.2f` or `{count:5d}`. That's for numbers below 2^31, and no precision on an integer.
 - `convert` ends on any input.
 

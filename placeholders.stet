@@ -66,10 +66,12 @@ export fn convert(
   claim if read_all(message, translations, from) returns parsed {
     succeeds
       == (group.can_retarget(parsed, group.list_keys(parsed).keys(), to, names)
-        and every each in parsed { each.can_be_in(to) })
+        and every each in parsed { each.can_be_in(to) }
+        and not ((from.is_printf or to.is_printf) and has_nul(message, translations)))
   }
 
   sources = read_all(message, translations, from)
+  if from.is_printf or to.is_printf { check_for_nul(message, translations) }
   converted = group.retarget(sources, to, names)
   proof formats_are_kept(sources, converted, to)
   texts = write_all(converted, to)
@@ -125,6 +127,17 @@ fn read(text: Str, take locale: Text?, style: Style) -> Template fails Refusal {
   }
 
   Template { ..parsed, locale }
+}
+
+fn check_for_nul(message: Str, translations: [Translation]) fails Refusal {
+  claim fails == has_nul(message, translations)
+
+  if message.find('\0') is some(offset) { fail Refusal { reason: :nul_byte, offset } }
+  for translation in translations {
+    if translation.text.find('\0') is some(offset) {
+      fail Refusal { reason: :nul_byte, locale: translation.locale, offset }
+    }
+  }
 }
 
 fn write_all(converted: Group, style: Style) -> List<Text> fails Refusal {
@@ -194,6 +207,10 @@ spec fn takes_argument(
     :numbered => label == signed_decimal(number)
     :named => label == name
   }
+}
+
+spec fn has_nul(message: Str, translations: [Translation]) -> Bool {
+  message.has('\0') or any translation in translations { translation.text.has('\0') }
 }
 
 spec fn are_common(message: Str, translations: [Translation], style: Style) -> Bool {

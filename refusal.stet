@@ -5,6 +5,7 @@ import ./types { ArgumentType }
 pub type Reason =
   | stray_brace  // A brace is neither doubled nor part of a placeholder.
   | bad_placeholder(Text)  // This isn't a placeholder that we can read in the source style.
+  | nul_byte  // printf takes this for the end of its text, and prints nothing after it.
   | mixed_numbering  // One text numbers some of its placeholders and not others.
   | reordered  // The sequential style can only take arguments in order.
   | repeated  // The sequential style can only take each argument once.
@@ -41,6 +42,7 @@ fn describe(reason: Reason) -> Text {
   match reason {
     :stray_brace => "a literal brace has to be doubled"
     :bad_placeholder(text) => "\"{text}\" isn't a supported placeholder in the source style"
+    :nul_byte => "a printf style can't hold a NUL byte"
     :mixed_numbering => "some placeholders are numbered and some aren't"
     :reordered => "the sequential style can't reorder arguments"
     :repeated => "the sequential style can't repeat an argument"

@@ -70,8 +70,8 @@ test "a percent sign that begins no placeholder is refused" {
 
 test "a text with a NUL byte is refused for printf, which would stop there" {
   expect together([`{0}`, "é\0\{0}"], :numbered, :sequential) fails Refusal {
+    reason: :nul_byte,
     locale: "t1",
     offset: 2,
-    ..,
   }
 }

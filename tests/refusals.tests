@@ -20,6 +20,8 @@ test "a fault in a text is told with that text and the byte where it is" {
     == "the message, at byte 2: a literal brace has to be doubled"
   expect sentence("", "%s %1$s", :sequential, :named)
     == "translation de, at byte 3: some placeholders are numbered and some aren't"
+  expect sentence("%s\0", "", :sequential, :named)
+    == "the message, at byte 2: a printf style can't hold a NUL byte"
   expect sentence(`{0} {0}`, "", :numbered, :sequential)
     == "the message, at byte 4: the sequential style can't repeat an argument"
   expect sentence(`{0} {1}`, `x {1}`, :numbered, :numbered_printf)
