@@ -46,6 +46,24 @@ test "a name that would be read as something else is refused" {
   ]) fails Refusal { reason: :bad_name(_), .. }
 }
 
+fn is_accepted(name: Str) -> Bool {
+  _ = with_names("%s", :sequential, [(:index(0), name)]) catch _ { return false }
+  true
+}
+
+// str.format gives some of the others a meaning, as in "{a!r}" and "{a[0]}".
+test "of ASCII, a name has only letters and underscores, and after those digits and hyphens" {
+  char = Char(u8(each(0..128)))
+  can_begin = char is 'a'..='z' | 'A'..='Z' | '_'
+  expect is_accepted("{char}a") == can_begin
+  expect is_accepted("a{char}") == (can_begin or char is '0'..='9' | '-')
+}
+
+test "a name may have marks of either kind, but not begin with one" {
+  expect is_accepted("संख्या")
+  expect not is_accepted("\u{301}a")
+}
+
 test "names that count from 1 are refused" {
   expect with_names("%1$s %2$s", :numbered_printf, [
     (:index(1), "a"),

@@ -47,6 +47,20 @@ test "a skipped argument is refused for both printf styles" {
   ) fails Refusal { reason: :skipped, locale: "t1", offset: 4 }
 }
 
+test "a bad order is told at the first slot that can't be written" {
+  expect alone(`{0} {2} {1}`, :numbered, :sequential) fails Refusal {
+    reason: :reordered,
+    offset: 4,
+    ..,
+  }
+
+  expect together([`{0} {1} {2} {3}`, `{0} {2} {3}`], :numbered, :numbered_printf) fails Refusal {
+    reason: :skipped,
+    offset: 4,
+    ..,
+  }
+}
+
 test "literal percent signs and braces are escaped for the target style only" {
   expect alone(`{%s} 100%% {0} %%s`, :sequential, :numbered) == `{{{0}}} 100% {{0}} %s`
   expect alone(`{{{0}}} {1}% %s %%`, :numbered, :sequential) == `{%s} %s%% %%s %%%%`

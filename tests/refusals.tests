@@ -18,6 +18,8 @@ fn sentence(
 test "a fault in a text is told with that text and the byte where it is" {
   expect sentence("é}", "", :named, :named)
     == "the message, at byte 2: a literal brace has to be doubled"
+  expect sentence("", "at %5p here", :sequential, :named)
+    == `translation de, at byte 3: "%5p" isn't a supported placeholder in the source style`
   expect sentence("", "%s %1$s", :sequential, :named)
     == "translation de, at byte 3: some placeholders are numbered and some aren't"
   expect sentence("%s\0", "", :sequential, :named)
