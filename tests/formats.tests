@@ -30,6 +30,7 @@ test "a bare width pads text on the right and a number on the left" {
 
 test "an untyped slot of a float keeps its digits" {
   expect alone(`{0:.0f} {0} {0:.3}`, :numbered, :numbered_printf) == "%1$.0f %1$.15g %1$.3g"
+  expect alone(`{0:f} {0:#} {0:#.3}`, :numbered, :numbered_printf) == "%1$f %1$.15g %1$#.3g"
 }
 
 test "a zero flag means a number, and a precision rules out an integer" {
@@ -60,6 +61,12 @@ test "padding that printf lacks is kept for braces and refused for printf" {
     reason: :no_equivalent(:padding),
     ..,
   }
+}
+
+test "any character but a brace is kept as a fill" {
+  fill = Char(u8(each(0..128)))
+  if fill is '{' | '}' { return }
+  expect alone("\{a:{fill}>9}", :named, :numbered) == "\{0:{fill}>9}"
 }
 
 test "a width from an argument, or a format that its formatter rejects, is refused" {

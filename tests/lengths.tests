@@ -54,3 +54,8 @@ test "any other length modifier is refused" {
     }
   }
 }
+
+test "a length modifier can follow a flag, a width and a precision" {
+  expect alone("%-8.2Lf %+5.3lld %02hhx %6.2ls", :sequential, :numbered_printf)
+    == "%1$-8.2Lf %2$+5.3lld %3$02hhx %4$6.2ls"
+}

@@ -1,6 +1,7 @@
 """Prints values with C's snprintf and Python's str.format, before and after a conversion."""
 import ctypes
 import itertools
+import re
 import unittest
 
 from stet_placeholders import Key, Refusal, Style, Translation, convert
@@ -11,6 +12,16 @@ VALUES = {
     "text": ["", "ab", "a longer text"],
     "integer": [0, 7, 65, -42, 1234567],
     "float": [0.0, 2.5, -0.125, 1234567.891, 1e-7, 3e20],
+}
+
+# The letters for which C and POSIX give each flag a meaning.
+FLAGS = {
+    "-": "scdiuoxXfFeEgG",
+    "+": "difFeEgG",
+    " ": "difFeEgG",
+    "#": "oxXfFeEgG",
+    "0": "diuoxXfFeEgG",
+    "'": "diufFgG",
 }
 
 SLOTS = {
@@ -77,9 +88,28 @@ def printed(template, style):
 
 
 def printf_templates():
-    flags = ["".join(some) for size in range(4) for some in itertools.combinations("-+ #0", size)]
+    flags = ["".join(some) for size in range(4) for some in itertools.combinations(FLAGS, size)]
     parts = itertools.product(flags, ["", "1", "9"], ["", ".", ".1", ".4", ".12"], "scdiuoxXfFeEgG")
     return ["%" + "".join(part) for part in parts]
+
+
+def parts_of(printf):
+    flags, width, dot, letter = re.fullmatch(r"%([-+ #0']*)(\d*)(\.\d*)?(.)", printf).groups()
+    return flags, int(width or 0), int(dot[1:] or 0) if dot else None, letter
+
+
+def is_defined_by_c(printf):
+    flags, _, precision, letter = parts_of(printf)
+    return all(letter in FLAGS[flag] for flag in flags) and (letter != "c" or precision is None)
+
+
+def can_be_in_braces(printf):
+    flags, width, precision, letter = parts_of(printf)
+    if "'" in flags or ("#" in flags and letter == "o"):
+        return False
+    if precision is None or letter not in "diuoxX":
+        return True
+    return letter not in "di" and "#" not in flags and precision >= max(width, 1)
 
 
 def brace_templates():
@@ -101,13 +131,16 @@ class Formatters(unittest.TestCase):
         carried = 0
         for printf in printf_templates():
             numbered, takes = attempt(printf, Style.sequential, Style.numbered_printf)
+            self.assertEqual(numbered is not None, is_defined_by_c(printf), printf)
             if numbered is None:
                 self.assertEqual(takes, "bad_placeholder", printf)
                 continue
+            # The C locale has no thousands separator, so what's printed can't show this flag.
+            self.assertEqual("'" in numbered, "'" in printf, printf)
             braces, reason = attempt(printf, Style.sequential, Style.numbered)
+            self.assertEqual(braces is not None, can_be_in_braces(printf), printf)
             if braces is None:
                 self.assertEqual(reason, "no_equivalent", printf)
-                self.assertTrue(takes == "integer" and ("." in printf or "#" in printf), printf)
             for value in values_for(printf, takes):
                 expected = c_format(printf, value)
                 self.assertEqual(c_format(numbered, value), expected, (printf, numbered))
