@@ -5,6 +5,11 @@
 - **Is `{1} {0}` reordered if every translation has that order?** We say yes, and refuse it for the sequential style, since callers already pass those arguments by position. Named arguments have no order until the group gives them one.
 - **May a translation use an argument that the message doesn't?** We say yes, as with "One file" and "{count} Datei", and the argument joins the group's list. So a misspelled name becomes one more argument.
 - **Should `%d` in one text and `%s` or `%f` in another be reconciled?** We refuse the group, since we can't tell which the callers pass. Only a placeholder that leaves its type open takes it from the others.
+- **May C types that are passed alike share an argument?** `%hd`, `%hhd` and `%lc` are passed at the size of an `int`, so "%1$lc U+%1$04X" would print. We refuse it for printf, since its slots are for different types.
+- **Should named arguments be reordered to fit `%1$s`?** "{count} files in {folder}" with "Eine Datei in {folder}" is refused for skipping `count`. It would convert if `folder` were listed first, but then a new translation could change the callers' order.
+- **Should a number that no text uses keep its place?** We leave it out, so `{0} {2}` becomes `%s %s`, and a caller who still passes three values prints the wrong one. We could refuse it for printf, and keep the gap for braces.
+- **What C type is a brace integer?** We write `%d` and `%c`, which go wrong past 32 bits and outside ASCII. `%lld` and `%lc` wouldn't, but every caller would have to pass those types.
+- **Is `{0:>05}` for a number?** We say yes, even with a fill as in `{0:*>05}`, though Python pads text there too. So it conflicts with `{0:s}`.
 
 ## Rules that must always hold
 1. Each value prints in the slot where it printed before, in the message and in every translation.

@@ -60,14 +60,15 @@ Any text may leave off the last arguments. As a source, either printf style acce
 - A format that the target can't say, such as `{0:^9}` or `{0:,}` for printf, or `%.2d` or `%'d` for braces.
 - A width, a precision or a printf argument's number of 2^31 or more, which C's `int` can't hold.
 - A NUL byte, if either style is printf's, since C stops printing there.
-- Syntax that it doesn't read, such as `%*d`, `%p`, `%@`, `{0!r}`, `{user.name}`, .NET's `{0,5}` and ICU's plurals.
+- Syntax that it doesn't read, such as `%*d`, `%p`, `%@`, `{0!r}`, `{0:z.1f}`, `{user.name}`, .NET's `{0,5}` and ICU's plurals.
 
 ## Where the formatters differ
 
 A converted slot prints what the source did, with these exceptions:
 
 - printf has no untyped slot for a float, so `{0}` becomes `%.15g` and `{0:.3}` becomes `%.3g`. These show the same number to 15 digits, but may spell it differently, as with 3 for 3.0.
-- C prints a negative value of `%u`, `%o` or `%x` as unsigned, prints 0 with no prefix in `%#x`, narrows a value for `%hd`, and pads infinity and NaN only with spaces.
+- Braces give an integer no size, so `{0:d}` becomes `%d`, which takes only a C `int`. If a value can pass 32 bits, change that to `%lld`.
+- C prints a negative value of `%u`, `%o` or `%x` as unsigned, prints 0 with no prefix in `%#x`, narrows a value for `%hd`, may print `-nan`, and pads infinity and NaN only with spaces.
 - C counts text in bytes and Python in characters, which affects a width, a precision and `%c` outside ASCII. C's decimal point follows the locale.
 
 ## What's proved, and what's tested
@@ -77,19 +78,20 @@ These are proved of `convert`, from the texts that you pass to the texts that it
 - **Literals.** Each text prints the same literal bytes as its own source, around the same number of slots. So braces and percent signs still print as themselves.
 - **Slots.** Each slot takes the argument that it took before, by the one name or number that the argument has in every text. A sequential text takes the arguments one by one from the first.
 - **Formats.** Each slot keeps its width, precision and letter, and that letter can print its argument's type. The only changes are between printf and braces. For braces, `%s` loses its letter, `%i` and `%u` become `d`, and the precision of `%.2x` becomes a width. For printf, an untyped slot gets its type's letter, and 15 digits if it's a float with no precision.
-- **Arguments.** The list has just the arguments that some slot uses, once each, in the order and with the names that are given above. No two share a name. `takes` allows just the values that all of the argument's slots do, or for printf the first of text, integer and float that they allow.
+- **Arguments.** The list has just the arguments that some slot uses, once each, in the order and with the names that are given above. No two share a name. `takes` allows just the values that all of the argument's slots are meant for, or for printf the first of text, integer and float among those. Python may print more, such as an integer in `{0:f}` or text in `{0:>05}`.
 - **Refusals.** If its texts can be read, a group is refused exactly when it has a fault in its preferred names, types that conflict, a NUL byte or conflicting length modifiers for printf, an order that the target can't reach, or a format that the target can't say.
 - **Reading.** A text can be read if its literal marks are doubled, its slots are all validly named, all numbered or all bare, as its style allows, and each has at most a width, a precision and one of the letters `scdoxXfFeEgG`, as in `%2$8.2f` or `{count:5d}`. That's for numbers below 2^31, and no precision on an integer.
 - `convert` ends on any input.
 
 It's also proved that if a text that the package wrote is read again, it has the literals and the arguments that it was written from (proved.stet).
 
-The claims rest on outline.stet and specifiers.stet, which say how a formatter divides up a text, and share no code with the readers and writers. No proof can show that they match the real formatters.
+The claims rest on outline.stet and specifiers.stet, which say how a formatter divides up a text, and share no code with the readers and writers. Which formats a target can say is defined in formats.stet, and errs toward refusing, as with `%+.3d` for braces. No proof can show that these match the real formatters.
 
 These are only tested:
 
 - Reading and writing fill, alignment, signs, `#`, `0`, thousands separators and length modifiers. The proofs about an untyped slot's type and about refusals take those as they were read.
 - That texts with those, or with `%i`, `%u`, `{0:b}`, `{0:n}`, `{0:%}` or `%.2x`, can be read at all, and that a format which its formatter rejects is refused.
+- Which length modifiers mean the same C type. Every pair is compared with a table of C's types.
 - Which texts count as names. It's proved only that a name isn't empty and has no brace or colon.
 - Which reason, locale and offset a refusal has.
 
