@@ -1,15 +1,7 @@
 # Notes
 
 ## Open questions about the spec
-- **Whose `%s` and `{0}`?** The spec names no formatter. We take C's printf and Python's `str.format`, which both have a width and a precision.
-- **Is `{1} {0}` reordered if every translation has that order?** We say yes, and refuse it for the sequential style, since callers already pass those arguments by position. Named arguments have no order until the group gives them one.
-- **May a translation use an argument that the message doesn't?** We say yes, as with "One file" and "{count} Datei", and the argument joins the group's list. So a misspelled name becomes one more argument.
-- **Should `%d` in one text and `%s` or `%f` in another be reconciled?** We refuse the group, since we can't tell which the callers pass. Only a placeholder that leaves its type open takes it from the others.
-- **May C types that are passed alike share an argument?** `%hd`, `%hhd` and `%lc` are passed at the size of an `int`, so "%1$lc U+%1$04X" would print. We refuse it for printf, since its slots are for different types.
-- **Should named arguments be reordered to fit `%1$s`?** "{count} files in {folder}" with "Eine Datei in {folder}" is refused for skipping `count`. It would convert if `folder` were listed first, but then a new translation could change the callers' order.
-- **Should a number that no text uses keep its place?** We leave it out, so `{0} {2}` becomes `%s %s`, and a caller who still passes three values prints the wrong one. We could refuse it for printf, and keep the gap for braces.
-- **What C type is a brace integer?** We write `%d` and `%c`, which go wrong past 32 bits and outside ASCII. `%lld` and `%lc` wouldn't, but every caller would have to pass those types.
-- **Is `{0:>05}` for a number?** We say yes, even with a fill as in `{0:*>05}`, though Python pads text there too. So it conflicts with `{0:s}`.
+None.
 
 ## Rules that must always hold
 1. Each value prints in the slot where it printed before, in the message and in every translation.
@@ -22,12 +14,22 @@
 8. A group is only refused for one of the faults in refusal.stet.
 
 ## Other rules
+- The formatters are C's printf and Python's `str.format`.
 - A name begins with a letter or `_`, and goes on with letters, marks, digits, `_` and `-`, in any script. Names are compared byte for byte.
 - Preferred names are checked and returned whatever the target style is. One that equals another argument's own or default name is refused.
 - Locales are only labels. They aren't checked, and may repeat.
 - One text can't mix `%s` with `%1$s`, or `{}` with `{0}`, but texts of one group may differ.
 - `%c` and `{0:c}` take an integer, which is a code point. `{0:f}` takes only a float, though Python would also print an integer there.
-- Length modifiers, as in `%lld`, are kept between the printf styles, where one argument's slots have to be for the same C type, signed or not. So `%lld` goes with `%qx`, and `%ld` doesn't go with `%lc`. They're dropped for braces.
-- An untyped placeholder with a sign, `#`, `0`, `=` or a thousands separator is taken to be for a number, and one with a precision for text or a float.
+- Length modifiers, as in `%lld`, are dropped for braces.
+- An untyped placeholder with a sign, `#`, `0`, `=` or a thousands separator is taken to be for a number, and one with a precision for text or a float. So `{0:>05}` and `{0:*>05}` are for numbers, though Python pads text there too, and they conflict with `{0:s}`.
 - A flag that C ignores or doesn't define for its letter, as in `%05s` or "50% off", is refused. So is a brace format that Python rejects for every value.
 - "50% done" in a printf style is read as printf reads it, with the placeholder `% d`.
+
+### Without a declaration
+- `{1} {0}` is reordered even if every translation has that order, since callers already pass those arguments by position. So it's refused for the sequential style.
+- A translation may use an argument that the message doesn't, as with "One file" and "{count} Datei", and the argument joins the list. So a misspelled name becomes one more argument.
+- `%d` in one text and `%s` or `%f` in another refuse the group. Only a placeholder that leaves its type open takes it from the others.
+- Length modifiers are kept between the printf styles, where one argument's slots have to be for the same C type, signed or not. So `%lld` goes with `%qx`, and `%ld` doesn't go with `%lc`. It isn't enough that two types are passed alike, so "%1$lc U+%1$04X", and `%hd` with `%d`, are refused for printf.
+- Named arguments are never reordered to fit `%1$s`. "{count} files in {folder}" with "Eine Datei in {folder}" is refused for skipping `count`.
+- A number that no text uses is left out, so `{0} {2}` becomes `%s %s`, and callers have to drop the unused value.
+- A brace integer is a C `int`, so `{0:d}` and `{0:c}` become `%d` and `%c`, which go wrong past 32 bits and outside ASCII.
