@@ -8,10 +8,13 @@ None.
 2. An argument has the same name or number in every translation, and no two arguments share one.
 3. A text that reorders, repeats or skips arguments is refused for the sequential style. One that skips an argument is refused for `%1$s` too.
 4. Literal braces and percent signs still print as themselves.
-5. An argument has one type, which every one of its slots can print. For braces, it's no narrower than they ask.
+5. An argument has one type, which every one of its slots can print. It's the declared type, if there's a declaration. Otherwise, for braces, it's no narrower than the slots ask.
 6. Width and precision are carried over. What the target style can't say is refused, and never dropped.
-7. The list has just the arguments that some slot uses. Numbered ones keep their order, and named ones are listed as they first appear.
-8. A group is only refused for one of the faults in refusal.stet.
+7. Under a declaration, the list is exactly the declared arguments, in their order. Otherwise it has just the arguments that some slot uses, where numbered ones keep their order and named ones are listed as they first appear.
+8. A group is only refused for one of the faults in refusal.stet. Under a declaration, that fault is in the message, the preferred names or the declaration.
+9. Under a declaration, no translation can change the argument list, or whether and how any other text converts.
+10. Under a declaration, unless the group is refused whole, every given translation comes back exactly once, either converted or left out with a fault that it really has.
+11. Given the declared values in the declared order, no converted text reads a value that wasn't passed, or at the wrong type or size.
 
 ## Other rules
 - The formatters are C's printf and Python's `str.format`.
@@ -33,3 +36,11 @@ None.
 - Named arguments are never reordered to fit `%1$s`. "{count} files in {folder}" with "Eine Datei in {folder}" is refused for skipping `count`.
 - A number that no text uses is left out, so `{0} {2}` becomes `%s %s`, and callers have to drop the unused value.
 - A brace integer is a C `int`, so `{0:d}` and `{0:c}` become `%d` and `%c`, which go wrong past 32 bits and outside ASCII.
+
+### Under a declaration
+- Slots are numbered by the declared order, and reordering and skipping are judged against it.
+- A slot is a fault in its text if its argument isn't declared, or if it isn't meant for the declared type. A 64-bit integer suits any slot that an integer does, except a character's, whatever the target.
+- For printf, the declared type sets the length modifier: `ll` for a 64-bit integer, and otherwise none, except that `%lc` keeps its `l`. So `%ls` becomes `%s`, `%Lf` becomes `%f`, and `%hhx` becomes `%x`, which no longer narrows its value.
+- A declaration is at fault if it has a key twice, or one that the source style can't have. A preferred name may be for an unused argument, but not for an undeclared one.
+- A group with several faults is refused for one in the declaration first, then in the preferred names, and then in the message.
+- The reasons and types that only a declaration has aren't cases of `Reason` or `ArgumentType`, since callers of `convert` may match on all of those.
