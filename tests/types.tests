@@ -86,3 +86,14 @@ test "an unknown notation or length is refused" {
     ..,
   }
 }
+
+test "a zero flag asks for a number, even with a fill" {
+  converted = together([`{0:*>05}`], :numbered, :named)
+  expect converted.message == `{arg0:*>05}`
+  expect types_of(converted) == [:number]
+  expect together([`{0:*>05}`, `{0:s}`], :numbered, :named) fails Refusal {
+    reason: :type_conflict(:index(0), :number, :text),
+    locale: "t1",
+    offset: 0,
+  }
+}
