@@ -30,12 +30,32 @@ pub table Feature | description: Str {
 // in the message itself has no locale, and one in the names has neither.
 pub data Refusal { reason: Reason, locale: Text? = none, offset: Size? = none }
 
+// These aren't more cases of Reason, since a caller's match on all of those would stop compiling.
+pub type DeclaredReason =
+  | declared_twice(Key)  // The declaration has this key more than once.
+  | bad_key(Key)         // The declaration has a key that the source style can't have.
+  | general(Reason)      // This is a fault with or without a declaration.
+
+// The locale and offset are as in Refusal. A fault in the declaration has neither.
+pub data DeclaredRefusal { reason: DeclaredReason, locale: Text? = none, offset: Size? = none }
+
+pub fn under_declaration(refusal: Refusal) -> DeclaredRefusal {
+  Refusal { reason, locale, offset } = refusal
+  DeclaredRefusal { reason: :general(reason), locale, offset }
+}
+
 Refusal is Shown {
-  fn text(self) -> Text {
-    offset = @offset else return describe(@reason)
-    source = if @locale is some(locale) { "translation {locale}" } else { "the message" }
-    "{source}, at byte {offset}: {describe(@reason)}"
-  }
+  fn text(self) -> Text { with_place(describe(@reason), @locale, @offset) }
+}
+
+DeclaredRefusal is Shown {
+  fn text(self) -> Text { with_place(describe_declared(@reason), @locale, @offset) }
+}
+
+fn with_place(fault: Str, locale: Text?, offset: Size?) -> Text {
+  byte = offset else return fault
+  source = if locale is some(label) { "translation {label}" } else { "the message" }
+  "{source}, at byte {byte}: {fault}"
 }
 
 fn describe(reason: Reason) -> Text {
@@ -55,5 +75,17 @@ fn describe(reason: Reason) -> Text {
     }
     :length_conflict(key) => "argument {key} has a different C type earlier"
     :no_equivalent(feature) => "the target style has no equivalent of {feature.description}"
+  }
+}
+
+fn describe_declared(reason: DeclaredReason) -> Text {
+  match reason {
+    :declared_twice(key) => "argument {key} is declared twice"
+    :bad_key(:index(index)) => "the source style can't have an argument numbered {index}"
+    :bad_key(:name(name)) => "the source style can't have an argument named \"{name}\""
+    :general(:unknown_argument(key)) => {
+      "a name is preferred for argument {key}, which isn't declared"
+    }
+    :general(other) => describe(other)
   }
 }

@@ -10,6 +10,14 @@ pub table ArgumentType | description: Str {
   float                | "a float"
 }
 
+// What a caller says that it passes. Its kind decides which slots it suits.
+pub table DeclaredType | kind: ArgumentType | description: Str {
+  text                 | :text              | "text"
+  integer              | :integer           | "an integer"
+  integer64            | :integer           | "a 64-bit integer"
+  float                | :float             | "a float"
+}
+
 // The claims say what a type means by the values that it allows.
 pub type Value = a_text | an_integer | a_float
 

@@ -1,0 +1,62 @@
+fn texts(keys: [Key]) -> List<Declared> { keys.map(source => Declared { source, takes: :text }) }
+
+fn sentence(keys: [Key], from: Style, take preferred: List<(Key, Text)> = []) -> Text {
+  _ = of(texts(keys), from, Map.of_pairs(preferred)) catch fault { return "{fault}" }
+  "it has no fault"
+}
+
+test "the arguments are those declared, in their order, and are named as usual" {
+  declaration = [
+    Declared { source: :index(7), takes: :float },
+    Declared { source: :index(0), takes: :integer64 },
+  ]
+
+  preferred: Map<Key, Text> = Map.of_pairs([(:index(0), "size")])
+  expect of(declaration, :numbered, preferred).arguments == [
+    DeclaredArgument { source: :index(7), name: "arg7", takes: :float },
+    DeclaredArgument { source: :index(0), name: "size", takes: :integer64 },
+  ]
+
+  expect of([], each(Style.all), Map()).arguments.is_empty()
+}
+
+test "a key can't be declared twice, even with another type" {
+  declaration = texts([:name("a"), :name("b")]) + [Declared { source: :name("a"), takes: :float }]
+  expect of(declaration, :named, Map()) fails DeclaredRefusal {
+    reason: :declared_twice(:name("a")),
+    locale: none,
+    offset: none,
+  }
+}
+
+test "the named style has only valid names, and the others only numbers" {
+  (from, key) = each(
+    (Style.named, Key.index(0)),
+    (Style.named, Key.name("x y")),
+    (Style.named, Key.name("")),
+    (Style.named, Key.name("0")),
+    (Style.numbered, Key.name("a")),
+    (Style.numbered_printf, Key.name("a")),
+    (Style.sequential, Key.name("a")),
+  )
+
+  // A valid preferred name doesn't excuse the key.
+  preferred: Map<Key, Text> = Map.of_pairs([(key, "valid")])
+  expect of(texts([key]), from, preferred) fails DeclaredRefusal {
+    reason,
+    locale: none,
+    offset: none,
+  } and reason == :bad_key(key)
+}
+
+test "a fault in the declaration or the names is told with its key and no place" {
+  expect sentence([:index(1), :index(1)], :numbered) == "argument 1 is declared twice"
+  expect sentence([:index(0)], :named) == "the source style can't have an argument numbered 0"
+  expect sentence([:name("x y")], :named) == `the source style can't have an argument named "x y"`
+  expect sentence([:name("a")], :named, [(:name("b"), "c")])
+    == "a name is preferred for argument b, which isn't declared"
+  expect sentence([:name("a")], :named, [(:name("a"), "1st")])
+    == `"1st" can't be the name of an argument`
+  expect sentence([:name("a"), :name("b")], :named, [(:name("a"), "b")])
+    == `two arguments would be named "b"`
+}
