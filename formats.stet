@@ -1,7 +1,7 @@
 // How a slot prints its value, and what that asks of the value's type.
 import scan { Scanner }
 import ./outline
-import ./types { ArgumentType, Value }
+import ./types { ArgumentType, DeclaredType, Value }
 
 // Each notation has its letter in printf, unless printf lacks it, and its letter in braces. Where
 // rows share a letter, it's read as the first of them.
@@ -91,6 +91,19 @@ pub type Length = wide | modifier(Text)
 pub fn Format.c_length(self) -> Length {
   if @length == "l" and @notation is :character | :string { return :wide }
   :modifier(if @length == "q" { "ll" } else { @length })
+}
+
+// C has no "%llc", so a character's slot can't take a 64-bit integer.
+pub fn Format.suits(self, takes: DeclaredType) -> Bool {
+  types.reconcile(takes.kind, @takes()) is not none
+    and not (takes == :integer64 and @notation == :character)
+}
+
+// Returns this format with the length modifier that makes C read the declared type. "%lc" reads a
+// value of an int's size, and without its "l" could only print ASCII.
+pub fn Format.sized_for(self, takes: DeclaredType) -> Format {
+  if takes == :integer64 { return Format { ..self, length: "ll" } }
+  Format { ..self, length: if @notation == :character and @length == "l" { "l" } else { "" } }
 }
 
 pub fn Notation.is_unsigned(self) -> Bool { self is :unsigned | :octal | :hex | :upper_hex }

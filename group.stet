@@ -169,7 +169,8 @@ fn relabel_all(
   templates.map(template => relabel(template, keys, arguments, to))
 }
 
-fn relabel(template: Template, keys: Set<Key>, arguments: [Argument], to: Style) -> Template {
+// Gives each slot the key that its argument has in the target style.
+pub fn relabel(template: Template, keys: Set<Key>, arguments: [Argument], to: Style) -> Template {
   require keys.size == arguments.size
   proved require every at, argument in arguments { argument.source == keys.key_at(at) }
   claim if succeeds { is_retargeted(template, result, arguments, to) }

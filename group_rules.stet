@@ -156,7 +156,7 @@ spec fn has_length(key: Key, length: Length, templates: [Template]) -> Bool {
 }
 
 // The sequential style takes the arguments one by one, and the other printf style can't skip one.
-spec fn can_reach(template: Template, keys: [Key], to: Style) -> Bool {
+pub spec fn can_reach(template: Template, keys: [Key], to: Style) -> Bool {
   opaque
   match to {
     :sequential => every at, slot in template.slots { at < keys.size and slot.key == keys[at] }

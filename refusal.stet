@@ -1,6 +1,6 @@
 // Why a group can't be converted, and where.
 import ./template { Key }
-import ./types { ArgumentType }
+import ./types { ArgumentType, DeclaredType }
 
 pub type Reason =
   | stray_brace  // A brace is neither doubled nor part of a placeholder.
@@ -32,9 +32,11 @@ pub data Refusal { reason: Reason, locale: Text? = none, offset: Size? = none }
 
 // These aren't more cases of Reason, since a caller's match on all of those would stop compiling.
 pub type DeclaredReason =
-  | declared_twice(Key)  // The declaration has this key more than once.
-  | bad_key(Key)         // The declaration has a key that the source style can't have.
-  | general(Reason)      // This is a fault with or without a declaration.
+  | declared_twice(Key)            // The declaration has this key more than once.
+  | bad_key(Key)                   // The declaration has a key that the source style can't have.
+  | undeclared(Key)                // A slot takes an argument that isn't declared.
+  | wrong_type(Key, DeclaredType)  // A slot isn't meant for its argument's declared type.
+  | general(Reason)                // This is a fault with or without a declaration.
 
 // The locale and offset are as in Refusal. A fault in the declaration has neither.
 pub data DeclaredRefusal { reason: DeclaredReason, locale: Text? = none, offset: Size? = none }
@@ -83,6 +85,9 @@ fn describe_declared(reason: DeclaredReason) -> Text {
     :declared_twice(key) => "argument {key} is declared twice"
     :bad_key(:index(index)) => "the source style can't have an argument numbered {index}"
     :bad_key(:name(name)) => "the source style can't have an argument named \"{name}\""
+    :undeclared(key) => "argument {key} isn't declared"
+    :wrong_type(key, takes) =>
+      "argument {key} is {takes.description}, which this slot isn't meant for"
     :general(:unknown_argument(key)) => {
       "a name is preferred for argument {key}, which isn't declared"
     }

@@ -1,8 +1,9 @@
-// Turns a declaration into the list of arguments that every text is converted against.
+// Turns a declaration into a list of arguments, and points each text's slots at that list.
+import ./group { Argument }
 import ./names
-import ./refusal { DeclaredRefusal }
-import ./template { Key, Style }
-import ./types { DeclaredType }
+import ./refusal { DeclaredReason, DeclaredRefusal }
+import ./template { Key, Slot, Style, Template }
+import ./types { ArgumentType, DeclaredType }
 
 // One entry of a declaration.
 pub data Declared {
@@ -13,8 +14,18 @@ pub data Declared {
 // An argument's number in the converted templates is its position in the list.
 pub data DeclaredArgument { source: Key, name: Text, takes: DeclaredType }
 
-// A declaration that has no faults, with a name for each argument.
-pub type Signature { pub readonly arguments: List<DeclaredArgument> }
+// A declaration that has no faults, with a name for each argument. The other fields are views of
+// `arguments`, which are kept so that a text's cost doesn't grow with the declaration.
+pub type Signature {
+  pub readonly arguments: List<DeclaredArgument>,
+  pub readonly kinds: List<ArgumentType>,
+  by_kind: List<Argument>,
+  keys: Set<Key>,
+}
+
+pub fn DeclaredArgument.by_kind(self) -> Argument {
+  Argument { source: @source, name: @name, takes: @takes.kind }
+}
 
 pub fn of(declaration: [Declared], from: Style, preferred: Map<Key, Text>) -> Signature
     fails DeclaredRefusal {
@@ -25,7 +36,38 @@ pub fn of(declaration: [Declared], from: Style, preferred: Map<Key, Text>) -> Si
     DeclaredArgument { source, name: chosen.key_at(at), takes }
   })
 
-  Signature { arguments }
+  Signature {
+    arguments,
+    kinds: arguments.map(argument => argument.takes.kind),
+    by_kind: arguments.map(argument => argument.by_kind()),
+    keys,
+  }
+}
+
+// Returns the same template, with the keys that its slots have in the target style, and the
+// length modifiers of their declared types.
+pub fn Signature.retarget(self, source: Template, to: Style) -> Template fails DeclaredRefusal {
+  sized = @sized(source)
+  group.relabel(sized, @keys, @by_kind, to) catch fault { fail refusal.under_declaration(fault) }
+}
+
+fn Signature.sized(self, source: Template) -> Template fails DeclaredRefusal {
+  slots = source.slots.map(slot => {
+    takes = @type_for(slot) catch reason {
+      fail DeclaredRefusal { reason, locale: source.locale, offset: slot.offset }
+    }
+
+    Slot { ..slot, format: slot.format.sized_for(takes) }
+  })
+
+  Template { locale: source.locale, slots, ending: source.ending }
+}
+
+fn Signature.type_for(self, slot: Slot) -> DeclaredType fails DeclaredReason {
+  position = @keys.position(slot.key) else fail DeclaredReason.undeclared(slot.key)
+  takes = @arguments[position].takes
+  if not slot.format.suits(takes) { fail DeclaredReason.wrong_type(slot.key, takes) }
+  takes
 }
 
 fn list_keys(declaration: [Declared], from: Style) -> Set<Key> fails DeclaredRefusal {

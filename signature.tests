@@ -1,3 +1,6 @@
+import ./braces
+import ./percent
+
 fn texts(keys: [Key]) -> List<Declared> { keys.map(source => Declared { source, takes: :text }) }
 
 fn sentence(keys: [Key], from: Style, take preferred: List<(Key, Text)> = []) -> Text {
@@ -59,4 +62,61 @@ test "a fault in the declaration or the names is told with its key and no place"
     == `"1st" can't be the name of an argument`
   expect sentence([:name("a"), :name("b")], :named, [(:name("a"), "b")])
     == `two arguments would be named "b"`
+}
+
+// Argument 1 is declared first, as text.
+fn retargeted(text: Str, from: Style, takes: DeclaredType) -> Template {
+  declaration = texts([:index(1)]) + [Declared { source: :index(0), takes }]
+  source = if from.is_printf { percent.read(text, from) } else { braces.read(text, from) }
+  of(declaration, from, Map()).retarget(source, :numbered)
+}
+
+test "slots are numbered by the declared order" {
+  expect retargeted(`{0} {1} {0}`, :numbered, :float).slots.map(slot => slot.key)
+    == [:index(1), :index(0), :index(1)]
+}
+
+test "a slot's argument has to be declared" {
+  expect retargeted(`{0} {2}`, :numbered, :text) fails DeclaredRefusal {
+    reason: :undeclared(:index(2)),
+    offset: 4,
+    ..,
+  }
+}
+
+test "a slot has to be meant for the declared type" {
+  (specifiers, meant_for) = each(
+    (": :8 :*^8", "text integer integer64 float"),
+    (":s :05s", "text"),
+    (":.3", "text float"),
+    (":+ :# :05 :*>05 :=5 :, :n", "integer integer64 float"),
+    (":d :b :o :x :X", "integer integer64"),
+    (":c :3c", "integer"),
+    (":f :F :e :E :g :G :% :+.3 :.3n", "float"),
+  )
+
+  takes = each(DeclaredType.all)
+  for specifier in specifiers.words() {
+    text = "a \{0{specifier}}"
+    if meant_for.words().has(takes.name) {
+      expect retargeted(text, :numbered, takes).slots.size == 1
+    } else {
+      expect retargeted(text, :numbered, takes) fails DeclaredRefusal { reason, offset: 2, .. }
+        and reason == :wrong_type(:index(0), takes)
+    }
+  }
+}
+
+test "the declared type sets the length modifier" {
+  (slots, takes, length) = each(
+    ("%d %hhx %hu %ld %lli %qo %jd %zu %tX %c", DeclaredType.integer, ""),
+    ("%d %hhx %hu %ld %lli %qo %jd %zu %tX", DeclaredType.integer64, "ll"),
+    ("%lc", DeclaredType.integer, "l"),
+    ("%s %ls", DeclaredType.text, ""),
+    ("%f %lf %Lg", DeclaredType.float, ""),
+  )
+
+  for text in slots.words() {
+    expect retargeted(text, :sequential, takes).slots[0].format.length == length
+  }
 }
