@@ -5,7 +5,7 @@ pub module
 
 must only panic explicitly
 
-part proofs/placeholders
+part declared, proofs/placeholders
 
 import ./braces
 import ./common
@@ -13,6 +13,7 @@ import ./group { Group }
 import ./outline
 import ./percent
 import ./refusal
+import ./signature { Signature }
 import ./specifiers
 import ./template { Template }
 import ./types
@@ -154,9 +155,13 @@ fn write_all(converted: Group, style: Style) -> List<Text> fails Refusal {
   }
 
   takes = converted.arguments.map(argument => argument.takes)
-  converted.templates.map(each => {
-    if style.is_printf { percent.write(each, style, takes) } else { braces.write(each, style) }
-  })
+  converted.templates.map(each => write(each, style, takes))
+}
+
+fn write(target: Template, style: Style, takes: [ArgumentType]) -> Text fails Refusal {
+  proved require target.is_safe_to_write()
+
+  if style.is_printf { percent.write(target, style, takes) } else { braces.write(target, style) }
 }
 
 // The claims of `convert` are written in terms of these definitions.

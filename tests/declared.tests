@@ -1,0 +1,200 @@
+import placeholders {
+  Declared, DeclaredConverted, DeclaredReason, DeclaredRefusal, DeclaredType, Key, Style,
+  Translation, convert_declared,
+}
+
+fn by_name(entries: [(Str, DeclaredType)]) -> List<Declared> {
+  entries.map(((name, takes)) => Declared { source: :name(name), takes })
+}
+
+fn by_index(entries: [(Size, DeclaredType)]) -> List<Declared> {
+  entries.map(((index, takes)) => Declared { source: :index(index), takes })
+}
+
+fn labeled(texts: [(Str, Str)]) -> List<Translation> {
+  texts.map(((locale, text)) => Translation { locale, text })
+}
+
+fn names_of(converted: DeclaredConverted) -> List<Text> {
+  converted.arguments.map(argument => argument.name)
+}
+
+fn faults_of(converted: DeclaredConverted) -> List<(Size, Text?, Size?, DeclaredReason)> {
+  converted.left_out.map(each => {
+    (each.position, each.refusal.locale, each.refusal.offset, each.refusal.reason)
+  })
+}
+
+test "order is judged against the declaration" {
+  message = `{count} files in {folder}`
+  german = labeled([("de", `Eine Datei in {folder}`)])
+  declaration = by_name([("folder", :text), ("count", :integer)])
+  converted = convert_declared(message, german, :named, :numbered_printf, declaration)
+  expect converted.message == "%2$d files in %1$s"
+  expect converted.translations == labeled([("de", "Eine Datei in %1$s")])
+  expect names_of(converted) == ["folder", "count"]
+  expect converted.left_out.is_empty()
+  expect convert_declared(message, german, :named, :sequential, declaration) fails DeclaredRefusal {
+    reason: :general(:reordered),
+    locale: none,
+    offset: 0,
+  }
+}
+
+test "bad translations are left out, and the others convert" {
+  translations = labeled([
+    ("de", `Hallo {nmae}`),
+    ("fr", `Salut }`),
+    ("it", `Ciao {name}`),
+    ("es", `Hola {name:d}`),
+  ])
+
+  converted =
+    convert_declared(`Hello {name}`, translations, :named, :numbered, by_name([("name", :text)]))
+  expect converted.message == `Hello {0}`
+  expect converted.translations == labeled([("it", `Ciao {0}`)])
+  expect faults_of(converted) == [
+    (0, "de", 6, :undeclared(:name("nmae"))),
+    (1, "fr", 6, :general(:stray_brace)),
+    (3, "es", 5, :wrong_type(:name("name"), :text)),
+  ]
+
+  expect converted.left_out.map(each => "{each.refusal}") == [
+    "translation de, at byte 6: argument nmae isn't declared",
+    "translation fr, at byte 6: a literal brace has to be doubled",
+    "translation es, at byte 5: argument name is text, which this slot isn't meant for",
+  ]
+}
+
+test "an argument that no text uses keeps its place, and may have a name" {
+  message = `{0} of {2}`
+  names: Map<Key, Text> = Map.of_pairs([(:index(1), "spare")])
+  in_order = by_index([(0, :integer), (1, :integer), (2, :integer)])
+  numbered = convert_declared(message, [], :numbered, :numbered, in_order, names)
+  expect numbered.message == `{0} of {2}`
+  expect names_of(numbered) == ["arg0", "spare", "arg2"]
+  expect convert_declared(
+    message,
+    [],
+    :numbered,
+    :numbered_printf,
+    in_order,
+    names,
+  ) fails DeclaredRefusal { reason: :general(:skipped), locale: none, offset: 7 }
+
+  spare_last = by_index([(0, :integer), (2, :integer), (1, :integer)])
+  sequential = convert_declared(message, [], :numbered, :sequential, spare_last, names)
+  expect sequential.message == "%d of %d"
+  expect names_of(sequential) == ["arg0", "arg2", "spare"]
+}
+
+test "an untyped slot takes its declared type" {
+  translations = labeled([("de", `{size:x}`), ("fr", `{size:c}`), ("it", `{size} {who}`)])
+  declaration = by_name([("size", :integer64), ("ratio", :float), ("who", :text)])
+  converted =
+    convert_declared(`{size:8} {ratio} {who:8} 5%`, translations, :named, :sequential, declaration)
+  expect converted.message == "%8lld %.15g %-8s 5%%"
+  expect converted.translations == labeled([("de", "%llx")])
+  expect converted.arguments.map(argument => argument.takes) == [:integer64, :float, :text]
+  expect faults_of(converted)
+    == [(1, "fr", 0, :wrong_type(:name("size"), :integer64)), (2, "it", 7, :general(:skipped))]
+}
+
+test "the declared type replaces the source's length modifier" {
+  translations = labeled([("de", "%d von %hd"), ("fr", "%d %c %s")])
+  declaration = by_index([(0, :integer64), (1, :integer)])
+  converted =
+    convert_declared("%zu of %lc", translations, :sequential, :numbered_printf, declaration)
+  expect converted.message == "%1$llu of %2$lc"
+  expect converted.translations == labeled([("de", "%1$lld von %2$d")])
+  expect faults_of(converted) == [(1, "fr", 6, :undeclared(:index(2)))]
+}
+
+test "length modifiers never conflict, even in one text" {
+  expect convert_declared("%1$lc U+%1$04lX", [], :sequential, :numbered_printf, by_index([
+    (0, :integer),
+  ])).message == "%1$lc U+%1$04X"
+}
+
+test "a 64-bit integer isn't a character, whatever the target" {
+  expect convert_declared(
+    each("%c", "%lc"),
+    [],
+    :sequential,
+    each(Style.all),
+    by_index([(0, :integer64)]),
+  ) fails DeclaredRefusal { reason: :wrong_type(:index(0), :integer64), locale: none, offset: 0 }
+}
+
+test "the declaration may be empty, and locales may repeat" {
+  translations = labeled([("de", "100% frei"), ("de", "100%% frei")])
+  converted = convert_declared(`Free {now}`, translations, :sequential, :named, [])
+  expect converted.message == `Free {{now}}`
+  expect converted.arguments.is_empty()
+  expect converted.translations == labeled([("de", "100% frei")])
+  expect faults_of(converted) == [(0, "de", 3, :undeclared(:index(0)))]
+}
+
+test "a translation is left out for each fault that refuses a group without a declaration" {
+  translations = labeled([
+    ("a", `é {0!r}`),
+    ("b", `{0} {}`),
+    ("c", "\{0}\0"),
+    ("d", `{1} {0}`),
+    ("e", `{0} {0}`),
+    ("f", `{0} {1:^9}`),
+    ("g", `{0} {1:2147483648}`),
+    ("h", ""),
+  ])
+
+  declaration = by_index([(0, :text), (1, :text)])
+  converted = convert_declared("", translations, :numbered, :sequential, declaration)
+  expect converted.translations == labeled([("h", "")])
+  expect faults_of(converted) == [
+    (0, "a", 3, :general(:bad_placeholder(`{0!r}`))),
+    (1, "b", 4, :general(:mixed_numbering)),
+    (2, "c", 3, :general(:nul_byte)),
+    (3, "d", 0, :general(:reordered)),
+    (4, "e", 4, :general(:repeated)),
+    (5, "f", 4, :general(:no_equivalent(:padding))),
+    (6, "g", 4, :general(:bad_placeholder(`{1:2147483648}`))),
+  ]
+}
+
+test "a NUL byte is a fault only if either style is printf's" {
+  from = each(Style.all)
+  to = each(Style.all)
+  converted = convert_declared("", labeled([("de", "a\0b")]), from, to, [])
+  if from is :numbered | :named and to is :numbered | :named {
+    expect converted.translations == labeled([("de", "a\0b")])
+  } else {
+    expect faults_of(converted) == [(0, "de", 1, :general(:nul_byte))]
+  }
+}
+
+fn whole_refusal(keys: [Key], take names: List<(Key, Text)> = []) -> DeclaredRefusal? {
+  declaration = keys.map(source => Declared { source, takes: :text })
+  _ = convert_declared(`{a}`, [], :named, :named, declaration, Map.of_pairs(names)) catch refusal {
+    return refusal
+  }
+
+  none
+}
+
+test "the group is refused whole for a fault in the declaration, the names or the message" {
+  (a, b) = (Key.name("a"), Key.name("b"))
+  expect whole_refusal([a, a]) == DeclaredRefusal { reason: :declared_twice(a) }
+  expect whole_refusal([a, :index(0)]) == DeclaredRefusal { reason: :bad_key(:index(0)) }
+  expect whole_refusal([a, :name("x y")]) == DeclaredRefusal { reason: :bad_key(:name("x y")) }
+  expect whole_refusal([b]) == DeclaredRefusal { reason: :undeclared(a), offset: 0 }
+  expect whole_refusal([a], [(b, "c")])
+    == DeclaredRefusal { reason: :general(:unknown_argument(b)) }
+  expect whole_refusal([a, b], [(a, "b")])
+    == DeclaredRefusal { reason: :general(:duplicate_name("b")) }
+}
+
+test "a fault in the declaration is told first, and then one in the names" {
+  (b, c) = (Key.name("b"), Key.name("c"))
+  expect whole_refusal([b, b], [(c, "d")])?.reason == DeclaredReason.declared_twice(b)
+  expect whole_refusal([b], [(c, "d")])?.reason == DeclaredReason.general(:unknown_argument(c))
+}
