@@ -4,31 +4,31 @@ import placeholders { ArgumentType, Converted, Key, Reason, Refusal, Style, Tran
 import ./formatters { Value }
 import ./helpers { texts_of }
 
-type Index = Int where 0 <= it < 4
-type Piece = slot(Index, Shape) | percent | open | close | letter | digit | dollar | accent
+pub type Index = Int where 0 <= it < 4
+pub type Piece = slot(Index, Shape) | percent | open | close | letter | digit | dollar | accent
 
 // A slot's format in each kind of source. The two in a row needn't mean the same.
-table Shape | in_printf: Str | in_braces: Str {
-  plain     | "s"            | ""
-  wide      | "6s"           | "6"
-  aligned   | "-6s"          | ">6"
-  cut       | "6.2s"         | ".2"
-  text      | ".12s"         | "s"
-  integer   | "d"            | "d"
-  left      | "-5d"          | "<5d"
-  zeros     | "05d"          | "05"
-  signed    | "+d"           | "+"
-  hex       | "12x"          | "12x"
-  long      | "ld"           | "+05.3"
-  float     | "f"            | "f"
-  money     | "8.2f"         | "8.2f"
-  native    | ".3d"          | "^7"  // The other formatter has no equivalent of these.
+pub table Shape | in_printf: Str | in_braces: Str {
+  plain         | "s"            | ""
+  wide          | "6s"           | "6"
+  aligned       | "-6s"          | ">6"
+  cut           | "6.2s"         | ".2"
+  text          | ".12s"         | "s"
+  integer       | "d"            | "d"
+  left          | "-5d"          | "<5d"
+  zeros         | "05d"          | "05"
+  signed        | "+d"           | "+"
+  hex           | "12x"          | "12x"
+  long          | "ld"           | "+05.3"
+  float         | "f"            | "f"
+  money         | "8.2f"         | "8.2f"
+  native        | ".3d"          | "^7"  // The other formatter has no equivalent of these.
 }
 
-type Kind = text | integer | float
+pub type Kind = text | integer | float
 
 // A text that's bare leaves out its numbers, as in "%s" and "{}", if its style can.
-data Source { pieces: List<Piece>, is_bare: Bool = false }
+pub data Source { pieces: List<Piece>, is_bare: Bool = false }
 
 // Two of these are an argument's own or default name, and the last isn't a name.
 table Name | spelling: Str {
@@ -55,7 +55,7 @@ table literal(piece: Piece) -> Str {
   :accent     => "é"
 }
 
-fn is_printf(style: Style) -> Bool { style is :sequential | :numbered_printf }
+pub fn is_printf(style: Style) -> Bool { style is :sequential | :numbered_printf }
 
 fn placeholder(label: Str, shape: Shape, style: Style) -> Text {
   if is_printf(style) { return "%{label}{shape.in_printf}" }
@@ -67,7 +67,7 @@ fn label_of(index: Index, is_bare: Bool, style: Style) -> Text {
   if is_bare { "" } else if is_printf(style) { "{index + 1}$" } else { "{index}" }
 }
 
-fn source_text(source: Source, style: Style) -> Text {
+pub fn source_text(source: Source, style: Style) -> Text {
   source.pieces
     .map(piece => match piece {
       :slot(index, shape) => placeholder(label_of(index, source.is_bare, style), shape, style)
@@ -79,7 +79,7 @@ fn source_text(source: Source, style: Style) -> Text {
 }
 
 // A bare text's slots count from 0, so this renumbers them, and drops any that run out of indexes.
-fn bare(pieces: [Piece]) -> Source {
+pub fn bare(pieces: [Piece]) -> Source {
   var counted = List<Piece>(), next = 0
   for piece in pieces {
     :slot(_, shape) = piece else {
@@ -95,11 +95,11 @@ fn bare(pieces: [Piece]) -> Source {
   Source { pieces: counted, is_bare: true }
 }
 
-fn source_key(index: Index, style: Style) -> Key {
+pub fn source_key(index: Index, style: Style) -> Key {
   if style == :named { :name(names[index]) } else { :index(index) }
 }
 
-fn is_meant_for(shape: Shape, style: Style, kind: Kind) -> Bool {
+pub fn is_meant_for(shape: Shape, style: Style, kind: Kind) -> Bool {
   specifier = if is_printf(style) { shape.in_printf } else { shape.in_braces }
   match (specifier.bytes.last() else 0, kind) {
     ('s', _) => kind == :text
@@ -121,7 +121,7 @@ table kinds_of(takes: ArgumentType) -> List<Kind> {
 }
 
 // The value that callers pass for an argument shows which one it is, even when it's cut short.
-fn value_of(index: Index, kind: Kind) -> Value {
+pub fn value_of(index: Index, kind: Kind) -> Value {
   match kind {
     :text => :text("<{index}>")
     :integer => :integer(40 + index)
@@ -130,7 +130,7 @@ fn value_of(index: Index, kind: Kind) -> Value {
 }
 
 // What a source text prints, worked out a piece at a time.
-fn meaning(pieces: [Piece], style: Style, values: Map<Index, Value>) -> Text {
+pub fn meaning(pieces: [Piece], style: Style, values: Map<Index, Value>) -> Text {
   pieces
     .map(piece => {
       :slot(index, shape) = piece else return "{literal(piece)}"
@@ -140,7 +140,7 @@ fn meaning(pieces: [Piece], style: Style, values: Map<Index, Value>) -> Text {
     .join("")
 }
 
-fn printed(text: Str, style: Style, passed: [(Text, Value)]) -> Text {
+pub fn printed(text: Str, style: Style, passed: [(Text, Value)]) -> Text {
   if is_printf(style) {
     return formatters.by_printf(text, passed.map(each => each.1))
   }
@@ -148,7 +148,7 @@ fn printed(text: Str, style: Style, passed: [(Text, Value)]) -> Text {
   formatters.by_braces(text, Map.of_pairs(copy passed))
 }
 
-fn indexes_in(source: Source) -> List<Index> {
+pub fn indexes_in(source: Source) -> List<Index> {
   source.pieces.filter_map(piece => if piece is :slot(index, _) { some(index) } else { none })
 }
 
@@ -298,9 +298,9 @@ fn Case.without_conflicts(self) -> Case {
   case
 }
 
-type Draft = numbered(List<Piece>) | bare(List<Piece>)
+pub type Draft = numbered(List<Piece>) | bare(List<Piece>)
 
-fn source_of(draft: Draft) -> Source {
+pub fn source_of(draft: Draft) -> Source {
   match draft {
     :numbered(pieces) => Source { pieces }
     :bare(pieces) => bare(pieces)
@@ -321,7 +321,7 @@ test "a group prints what it did, or is refused for its first fault" (
   }
 }
 
-fn every_text(pieces: [Piece], max_size: Int) -> List<List<Piece>> {
+pub fn every_text(pieces: [Piece], max_size: Int) -> List<List<Piece>> {
   var texts: List<List<Piece>> = [[]]
   if max_size == 0 { return texts }
   for rest in every_text(pieces, max_size - 1) {
