@@ -33,10 +33,11 @@ SLOTS = {
 PRINTF_STYLES = (Style.sequential, Style.numbered_printf)
 
 
-def c_format(template, *values):
+def c_format(template, *values, is_wide=False):
     arguments = [
         value.encode() if isinstance(value, str)
         else ctypes.c_double(value) if isinstance(value, float)
+        else ctypes.c_longlong(value) if is_wide
         else ctypes.c_int(value)
         for value in values
     ]
