@@ -29,7 +29,45 @@ argument 1 is amount, a float
 argument 2 is discount, an integer
 ```
 
-demo/main.stet also handles a refusal. For Python, `stet build --lib python placeholders.stet -o dist/python` builds a wheel with the same `convert`.
+demo/main.stet also handles a refusal. For Python, `stet build --lib python placeholders.stet -o dist/python` builds a wheel with the same `convert` and `convert_declared`. There the key `:name("user")` is written `Key.name_("user")`.
+
+## Declaring the arguments
+
+`convert` works out the arguments from the texts, so a translation can change them, and one bad translation refuses the group. If you know what callers pass, use `convert_declared`, as demo/declared/main.stet does:
+
+```stet
+import local/placeholders { Declared, Translation }
+
+fn main() {
+  message = `{count} files in {folder}`
+  translations = [
+    Translation { locale: "de", text: `Eine Datei in {folder}` },
+    Translation { locale: "fr", text: `{count} fichiers dans {dossier}` },
+  ]
+
+  declaration = [
+    Declared { source: :name("folder"), takes: :text },
+    Declared { source: :name("count"), takes: :integer64 },
+  ]
+
+  converted =
+    placeholders.convert_declared(message, translations, :named, :numbered_printf, declaration)
+  Console.print(converted.message)
+  for each in converted.translations { Console.print("{each.locale}: {each.text}") }
+  for each in converted.left_out { Console.print("left out {each.refusal}") }
+}
+```
+```text
+%2$lld files in %1$s
+de: Eine Datei in %1$s
+left out translation fr, at byte 22: argument dossier isn't declared
+```
+
+- **The list** is exactly the declared arguments, in that order, even those that no text uses. Slots are numbered by it, and reordering and skipping are judged against it. Keys and names are as under Arguments, and preferred names go after the declaration.
+- **Types** are `:text`, `:integer`, `:integer64` and `:float`. An untyped slot takes the declared one. A 64-bit integer suits any integer's slot but a character's.
+- **For printf,** pass a `char *`, an `int`, a `long long` or a `double`. The source's length modifier is replaced, by `ll` for `:integer64` and otherwise by none, except that `%lc` keeps its `l`.
+- **A bad translation is left out, so look at `left_out`.** Each entry has the translation's `position`, counted from 0, and a `refusal` with its `reason`, `locale` and `offset`. The reason is `:undeclared`, `:wrong_type`, or `:general` around one of `convert`'s.
+- **The call fails** with a `DeclaredRefusal` only for a fault in the message, the preferred names or the declaration. A declaration can't have a key twice (`:declared_twice`), or one that the source style can't have (`:bad_key`).
 
 ## Styles
 
@@ -44,7 +82,7 @@ Any text may leave off the last arguments. As a source, either printf style acce
 
 ## Arguments
 
-`converted.arguments` lists the group's arguments in the order that callers must pass them.
+`converted.arguments` lists the group's arguments in the order that callers must pass them. This is how `convert` makes that list.
 
 - **Order.** Numbered arguments keep their order. If no text uses a number, it's left out and the later ones move up. Named arguments are listed as they first appear, starting with the message.
 - **`source`** is the argument's key in the source: `:name("user")`, or `:index(0)` for the first `%s`, for `%1$s` and for `{0}`.
@@ -67,7 +105,7 @@ Any text may leave off the last arguments. As a source, either printf style acce
 A converted slot prints what the source did, with these exceptions:
 
 - printf has no untyped slot for a float, so `{0}` becomes `%.15g` and `{0:.3}` becomes `%.3g`. These show the same number to 15 digits, but may spell it differently, as with 3 for 3.0.
-- Braces give an integer no size, so `{0:d}` becomes `%d`, which takes only a C `int`. If a value can pass 32 bits, change that to `%lld`.
+- Braces give an integer no size, so `{0:d}` becomes `%d`, which takes only a C `int`. If a value can pass 32 bits, declare it as `:integer64`, which gives `%lld`.
 - C prints a negative value of `%u`, `%o` or `%x` as unsigned, prints 0 with no prefix in `%#x`, narrows a value for `%hd`, may print `-nan`, and pads infinity and NaN only with spaces.
 - C counts text in bytes and Python in characters, which affects a width, a precision and `%c` outside ASCII. C's decimal point follows the locale.
 
