@@ -95,6 +95,8 @@ pub fn Format.c_length(self) -> Length {
 
 // C has no "%llc", so a character's slot can't take a 64-bit integer.
 pub fn Format.suits(self, takes: DeclaredType) -> Bool {
+  claim result == @is_meant_for_declared(takes)
+
   types.reconcile(takes.kind, @takes()) is not none
     and not (takes == :integer64 and @notation == :character)
 }
@@ -146,6 +148,15 @@ spec fn Format.is_meant_for(self, value: Value) -> Bool {
       and @grouping is none
     :an_integer => @precision is none
     :a_float => true
+  }
+}
+
+pub spec fn Format.is_meant_for_declared(self, takes: DeclaredType) -> Bool {
+  match takes {
+    :text => @is_meant_for(:a_text)
+    :integer => @is_meant_for(:an_integer)
+    :integer64 => @is_meant_for(:an_integer) and @notation != :character
+    :float => @is_meant_for(:a_float)
   }
 }
 

@@ -1,4 +1,7 @@
 // Turns a declaration into a list of arguments, and points each text's slots at that list.
+part signature_rules
+
+import ./formats { Format }
 import ./group { Argument }
 import ./names
 import ./refusal { DeclaredReason, DeclaredRefusal }
@@ -22,6 +25,10 @@ pub type Signature {
   by_kind: List<Argument>,
   keys: Set<Key>,
 }
+  claim @kinds == @arguments.map(argument => argument.takes.kind)
+  claim @by_kind == by_kinds(@arguments)
+  claim @keys.keys() == keys_of(@arguments)
+  claim every argument in @arguments { names.can_be_label(argument.name) }
 
 pub fn DeclaredArgument.by_kind(self) -> Argument {
   Argument { source: @source, name: @name, takes: @takes.kind }
@@ -29,6 +36,9 @@ pub fn DeclaredArgument.by_kind(self) -> Argument {
 
 pub fn of(declaration: [Declared], from: Style, preferred: Map<Key, Text>) -> Signature
     fails DeclaredRefusal {
+  claim succeeds == is_sound(declaration, from, preferred)
+  claim if succeeds { is_argument_list(result.arguments, declaration, preferred) }
+
   keys = list_keys(declaration, from)
   chosen = names.choose(keys, preferred) catch fault { fail refusal.under_declaration(fault) }
   arguments = List.filled_by(declaration.size, at => {
@@ -47,11 +57,18 @@ pub fn of(declaration: [Declared], from: Style, preferred: Map<Key, Text>) -> Si
 // Returns the same template, with the keys that its slots have in the target style, and the
 // length modifiers of their declared types.
 pub fn Signature.retarget(self, source: Template, to: Style) -> Template fails DeclaredRefusal {
+  claim succeeds == can_retarget(source, @arguments, to)
+  claim if succeeds { is_retargeted(source, result, @arguments, to) }
+  claim if succeeds and source.is_safe_to_write() { result.is_safe_to_write() }
+
   sized = @sized(source)
   group.relabel(sized, @keys, @by_kind, to) catch fault { fail refusal.under_declaration(fault) }
 }
 
 fn Signature.sized(self, source: Template) -> Template fails DeclaredRefusal {
+  claim succeeds == every slot in source.slots { accepts(@arguments, slot) }
+  claim if succeeds { is_sized(source, result, @arguments) }
+
   slots = source.slots.map(slot => {
     takes = @type_for(slot) catch reason {
       fail DeclaredRefusal { reason, locale: source.locale, offset: slot.offset }
@@ -64,6 +81,11 @@ fn Signature.sized(self, source: Template) -> Template fails DeclaredRefusal {
 }
 
 fn Signature.type_for(self, slot: Slot) -> DeclaredType fails DeclaredReason {
+  claim succeeds == accepts(@arguments, slot)
+  claim if succeeds {
+    every argument in @arguments { argument.source != slot.key or argument.takes == result }
+  }
+
   position = @keys.position(slot.key) else fail DeclaredReason.undeclared(slot.key)
   takes = @arguments[position].takes
   if not slot.format.suits(takes) { fail DeclaredReason.wrong_type(slot.key, takes) }
@@ -71,6 +93,9 @@ fn Signature.type_for(self, slot: Slot) -> DeclaredType fails DeclaredReason {
 }
 
 fn list_keys(declaration: [Declared], from: Style) -> Set<Key> fails DeclaredRefusal {
+  claim succeeds == has_sound_keys(declaration, from)
+  claim if succeeds { result.keys() == declaration.map(entry => entry.source) }
+
   var keys = Set<Key>()
   for entry in declaration {
     if not can_have(from, entry.source) { fail DeclaredRefusal { reason: :bad_key(entry.source) } }

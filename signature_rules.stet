@@ -1,0 +1,92 @@
+// The definitions that the claims in signature.stet are written in terms of.
+part of signature
+
+// Whether neither the declaration nor the preferred names have a fault.
+pub spec fn is_sound(declaration: [Declared], from: Style, preferred: Map<Key, Text>) -> Bool {
+  has_sound_keys(declaration, from)
+    and names.can_name(declaration.map(entry => entry.source), preferred)
+}
+
+spec fn has_sound_keys(declaration: [Declared], from: Style) -> Bool {
+  every j, entry in declaration {
+    (if entry.source is :name(name) {
+      from == :named and names.is_name(name)
+    } else {
+      from != :named
+    }) and every i in 0..j { declaration[i].source != entry.source }
+  }
+}
+
+pub spec fn is_argument_list(
+  arguments: [DeclaredArgument],
+  declaration: [Declared],
+  preferred: Map<Key, Text>,
+) -> Bool {
+  arguments.size == declaration.size and every j, argument in arguments {
+    argument.source == declaration[j].source
+      and argument.takes == declaration[j].takes
+      and argument.name == names.name_for(argument.source, preferred)
+      and every i in 0..j {
+        arguments[i].source != argument.source and arguments[i].name != argument.name
+      }
+  }
+}
+
+pub spec fn by_kinds(arguments: [DeclaredArgument]) -> [Argument] {
+  arguments.map(argument => Argument {
+    source: argument.source,
+    name: argument.name,
+    takes: argument.takes.kind,
+  })
+}
+
+spec fn keys_of(arguments: [DeclaredArgument]) -> [Key] {
+  arguments.map(argument => argument.source)
+}
+
+// Whether a slot's argument is declared, with a type that the slot is meant for.
+pub spec fn accepts(arguments: [DeclaredArgument], slot: Slot) -> Bool {
+  any argument in arguments {
+    argument.source == slot.key and slot.format.is_meant_for_declared(argument.takes)
+  }
+}
+
+pub spec fn can_retarget(source: Template, arguments: [DeclaredArgument], to: Style) -> Bool {
+  (every slot in source.slots { accepts(arguments, slot) })
+    and group.can_reach(source, keys_of(arguments), to)
+}
+
+// Whether two templates differ only in their length modifiers, which are for the declared types.
+pub spec fn is_sized(before: Template, after: Template, arguments: [DeclaredArgument]) -> Bool {
+  after.locale == before.locale
+    and after.ending == before.ending
+    and after.slots.size == before.slots.size
+    and every at, slot in after.slots {
+      slot.before == before.slots[at].before
+        and slot.key == before.slots[at].key
+        and slot.format == Format { ..before.slots[at].format, length: slot.format.length }
+        and slot.format.has_safe_length()
+        and every argument in arguments {
+          argument.source != slot.key
+            or (slot.format.is_meant_for_declared(argument.takes)
+              and has_length_for(slot.format, argument.takes))
+        }
+    }
+}
+
+pub spec fn has_length_for(format: Format, takes: DeclaredType) -> Bool {
+  if takes == :integer64 { return format.length == "ll" }
+  format.length == "" or (format.length == "l" and format.notation == :character)
+}
+
+pub spec fn is_retargeted(
+  before: Template,
+  after: Template,
+  arguments: [DeclaredArgument],
+  to: Style,
+) -> Bool {
+  any sized: Template {
+    is_sized(before, sized, arguments)
+      and group.is_retargeted(sized, after, by_kinds(arguments), to)
+  }
+}
