@@ -29,6 +29,49 @@ export fn convert_declared(
   declaration: [Declared],
   names: Map<Key, Text> = Map(),
 ) -> DeclaredConverted fails DeclaredRefusal {
+  claim terminates
+  claim if succeeds {
+    signature.is_argument_list(result.arguments, declaration, names)
+  }
+
+  claim if succeeds {
+    is_converted_as_declared(message, from, result.message, to, result.arguments)
+  }
+
+  claim if succeeds {
+    accounts_for(translations.size, result.translations.size, result.left_out)
+  }
+
+  claim if succeeds {
+    every position, translation in translations {
+      is_left_out(position, result.left_out)
+        or (result.translations.get(place_of(position, result.left_out)) is some(each)
+          and each.locale == translation.locale
+          and is_converted_as_declared(translation.text, from, each.text, to, result.arguments))
+    }
+  }
+
+  // What becomes of a text is what `convert_text` says, and that's given no other text.
+  claim if signature.of(declaration, from, names) returns passed {
+    if convert_text(message, none, from, to, passed) returns text {
+      succeeds and result.message == text and result.arguments == passed.arguments
+    } else {
+      fails
+    }
+  }
+
+  claim if not signature.is_sound(declaration, from, names) { fails }
+  claim if succeeds and signature.of(declaration, from, names) returns passed {
+    every position, translation in translations {
+      if convert_text(translation.text, translation.locale, from, to, passed) returns text {
+        not is_left_out(position, result.left_out)
+          and result.translations.get(place_of(position, result.left_out))?.text == text
+      } else {
+        is_left_out(position, result.left_out)
+      }
+    }
+  }
+
   passed = signature.of(declaration, from, names)
   converted_message = convert_text(message, none, from, to, passed)
 
@@ -52,11 +95,56 @@ export fn convert_declared(
 
 fn convert_text(text: Str, locale: Text?, from: Style, to: Style, passed: Signature) -> Text
     fails DeclaredRefusal {
+  claim if succeeds {
+    is_converted_as_declared(text, from, result, to, passed.arguments)
+  }
+
+  claim if read(text, locale, from) returns source {
+    succeeds
+      == (signature.can_retarget(source, passed.arguments, to)
+        and source.can_be_in(to)
+        and not ((from.is_printf or to.is_printf) and text.has('\0')))
+  } else {
+    fails
+  }
+
   source = read(text, locale, from) catch fault { fail refusal.under_declaration(fault) }
   if (from.is_printf or to.is_printf) and text.find('\0') is some(offset) {
     fail DeclaredRefusal { reason: :general(:nul_byte), locale, offset }
   }
 
   target = passed.retarget(source, to)
-  write(target, to, passed.kinds) catch fault { fail refusal.under_declaration(fault) }
+  proof declared_formats_are_kept(source, target, passed.arguments, to)
+  written = write(target, to, passed.kinds) catch fault { fail refusal.under_declaration(fault) }
+  proof declared_steps_convert(text, from, source, target, written, to, passed.arguments)
+  written
+}
+
+// The claims of `convert_declared` are written in terms of these definitions.
+
+spec fn is_converted_as_declared(
+  source: [u8],
+  from: Style,
+  text: [u8],
+  to: Style,
+  arguments: [DeclaredArgument],
+) -> Bool {
+  opaque
+  is_converted(source, from, text, to, signature.by_kinds(arguments))
+}
+
+// Whether those left out are given translations, once each and in order, and the others are kept.
+spec fn accounts_for(given: Int, kept: Int, left_out: [LeftOut]) -> Bool {
+  kept + left_out.size == given and every j, each in left_out {
+    each.position < given and every i in 0..j { left_out[i].position < each.position }
+  }
+}
+
+spec fn is_left_out(position: Int, left_out: [LeftOut]) -> Bool {
+  any each in left_out { each.position == position }
+}
+
+// Where a given translation is among the converted ones.
+spec fn place_of(position: Int, left_out: [LeftOut]) -> Int {
+  position - left_out.count(each => each.position < position)
 }

@@ -5,7 +5,7 @@ pub module
 
 must only panic explicitly
 
-part declared, proofs/placeholders
+part declared, proofs/declared, proofs/placeholders
 
 import ./braces
 import ./common

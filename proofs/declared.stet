@@ -1,0 +1,42 @@
+part of placeholders
+
+proof fn declared_formats_are_kept(
+  source: Template,
+  target: Template,
+  arguments: [DeclaredArgument],
+  to: Style,
+) {
+  require signature.is_retargeted(source, target, arguments, to)
+  claim target.can_be_in(to) == source.can_be_in(to)
+  claim not to.is_printf or target.suits(arguments.map(argument => argument.takes.kind))
+}
+
+// Reading, retargeting and writing add up to a conversion, whatever length modifiers were set.
+proof fn declared_steps_convert(
+  text: [u8],
+  from: Style,
+  source: Template,
+  target: Template,
+  written: [u8],
+  to: Style,
+  arguments: [DeclaredArgument],
+) {
+  spec by_kind = signature.by_kinds(arguments)
+
+  require outline.is_read_as(text, from, source)
+  require signature.is_retargeted(source, target, arguments, to)
+  require outline.is_written_as(target, types_for(to, by_kind), to, written)
+
+  claim is_converted_as_declared(text, from, written, to, arguments)
+
+  prove every sized: Template {
+    if signature.is_sized(source, sized, arguments)
+        and group.is_retargeted(sized, target, by_kind, to) {
+      is_converted(text, from, written, to, by_kind)
+    }
+  } by {
+    prove outline.is_read_as(text, from, sized)
+    prove are_typed(sized, by_kind, to)
+    steps_convert(text, from, sized, target, written, to, by_kind)
+  }
+}
