@@ -131,6 +131,17 @@ spec fn is_converted_as_declared(
 ) -> Bool {
   opaque
   is_converted(source, from, text, to, signature.by_kinds(arguments))
+    and (not to.is_printf or reads_declared_sizes(text, to, arguments))
+}
+
+spec fn reads_declared_sizes(text: [u8], to: Style, arguments: [DeclaredArgument]) -> Bool {
+  opaque
+  outline.of(text, to) is some(found) and every at, placeholder in found.placeholders {
+    any number, argument in arguments {
+      takes_argument(placeholder.text, at, to, number, argument.name)
+        and specifiers.reads_size_of(placeholder.text, argument.takes)
+    }
+  }
 }
 
 // Whether those left out are given translations, once each and in order, and the others are kept.

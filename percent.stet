@@ -228,6 +228,7 @@ pub fn write(template: Template, style: Style, takes: [ArgumentType]) -> Text fa
     prove number.bytes[..max(number.size - 1, 0)] == outline.label_for(slot.key, style)
     proof joins(number, specifier, style)
     prove specifiers.of(placeholder, style) == specifiers.parse(specifier)
+    proof number_keeps_length(number, specifier, slot.format.length)
     prove specifiers.is_written_as(slot.format, exact, style, placeholder)
     proof outline.adds_slot(text, written, slot.before, placeholder, style)
     spec written = written.with_literal(slot.before).with_placeholder(placeholder)
@@ -258,6 +259,8 @@ fn write_format(format: Format) -> Text fails Feature {
   claim if succeeds and format.has_safe_length() {
     is_specifier(result) and specifiers.parse(result).is_of(format, :sequential)
   }
+
+  claim if succeeds { specifiers.has_length(result, format.length) }
 
   letter = format.notation.in_printf else fail Feature.notation
   var flags = ""

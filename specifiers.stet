@@ -5,7 +5,7 @@ part proofs/specifiers
 import ./formats { Format }
 import ./outline
 import ./template { Style }
-import ./types { ArgumentType }
+import ./types { ArgumentType, DeclaredType }
 
 // The width is 0 if there isn't one, and the letter is empty.
 pub spec data Specifier { width: Int, precision: Int?, letter: List<u8> }
@@ -37,6 +37,15 @@ spec fn leading_number(text: [u8]) -> Int { value_of_digits(outline.leading_digi
 pub spec fn is_alignment(byte: u8) -> Bool { byte is '<' | '>' | '^' | '=' }
 
 pub spec fn is_letter(byte: u8) -> Bool { byte is 'a'..='z' | 'A'..='Z' | '%' }
+
+// Whether a printf placeholder has this length modifier just before its letter, and no other.
+pub spec fn has_length(placeholder: [u8], length: [u8]) -> Bool {
+  opaque
+  start = placeholder.size - 1 - length.size
+  start >= 0
+    and placeholder[start..placeholder.size - 1] == length
+    and every byte in placeholder[..start] { not is_letter(byte) or byte == '%' }
+}
 
 // Whether a format has this width, precision and letter.
 pub spec fn Specifier.is_of(self, format: Format, style: Style) -> Bool {
@@ -74,6 +83,7 @@ pub spec fn is_written_as(
   placeholder: [u8],
 ) -> Bool {
   opaque
+  if style.is_printf and not has_length(placeholder, format.length) { return false }
   written = of(placeholder, style)
   if style.is_printf and format.notation == :plain {
     written.width == format.width
@@ -154,6 +164,13 @@ pub spec fn can_print(placeholder: [u8], style: Style, takes: ArgumentType) -> B
     :number => letter == "n"
     :anything | :text_or_float => false
   }
+}
+
+// Whether a printf placeholder reads a value of the size that C passes for a declared type.
+pub spec fn reads_size_of(placeholder: [u8], takes: DeclaredType) -> Bool {
+  letter = of(placeholder, :sequential).letter
+  if takes == :integer64 { return has_length(placeholder, "ll") and letter != "c" }
+  has_length(placeholder, "") or (has_length(placeholder, "l") and letter == "c")
 }
 
 spec fn is_one_of(letter: [u8], letters: [u8]) -> Bool {

@@ -29,6 +29,7 @@ proof fn declared_steps_convert(
 
   claim is_converted_as_declared(text, from, written, to, arguments)
 
+  if to.is_printf { sizes_are_declared(source, target, written, to, arguments) }
   prove every sized: Template {
     if signature.is_sized(source, sized, arguments)
         and group.is_retargeted(sized, target, by_kind, to) {
@@ -39,4 +40,37 @@ proof fn declared_steps_convert(
     prove are_typed(sized, by_kind, to)
     steps_convert(text, from, sized, target, written, to, by_kind)
   }
+}
+
+proof fn sizes_are_declared(
+  source: Template,
+  target: Template,
+  written: [u8],
+  to: Style,
+  arguments: [DeclaredArgument],
+) {
+  spec takes = types_for(to, signature.by_kinds(arguments))
+
+  require to.is_printf, signature.is_retargeted(source, target, arguments, to)
+  require outline.is_written_as(target, takes, to, written)
+
+  claim reads_declared_sizes(written, to, arguments)
+
+  found = outline.of(written, to) else return
+  prove outline.are_written_as(target.slots, takes, to, found.placeholders)
+  prove every at, slot in target.slots {
+    every number, argument in arguments {
+      if slot.key is :index(index) and index == number {
+        specifiers.reads_size_of(found.placeholders[at].text, argument.takes)
+      }
+    }
+  } by {
+    slot_reads_size(slot, argument.takes, to, found.placeholders[at].text)
+  }
+}
+
+proof fn slot_reads_size(slot: template.Slot, takes: DeclaredType, to: Style, placeholder: [u8]) {
+  require to.is_printf, specifiers.is_written_as(slot.format, takes.kind, to, placeholder)
+  require slot.format.is_meant_for_declared(takes), signature.has_length_for(slot.format, takes)
+  claim specifiers.reads_size_of(placeholder, takes) by { cases slot.format.notation }
 }

@@ -22,6 +22,11 @@ proof fn joins(label: [u8], specifier: [u8], style: Style) {
     == (label[..max(label.size - 1, 0)], specifier)
 }
 
+proof fn number_keeps_length(label: [u8], specifier: [u8], length: [u8]) {
+  require label.size == 0 or is_number(label), specifiers.has_length(specifier, length)
+  claim specifiers.has_length(['%'] + label + specifier, length)
+}
+
 proof fn writes_what_it_can(format: Format, takes: ArgumentType) {
   claim if format.has_safe_fill()
       and takes is :text | :integer | :float
