@@ -219,6 +219,8 @@ pub fn write(template: Template, style: Style, takes: [ArgumentType]) -> Text fa
     :index(index) = slot.key else panic("a printf style has no names")
     number = if style == :sequential { "" } else { "{index + 1}$" }
     exact = takes.get(index) else panic("every slot's argument is listed")
+
+    // Giving an untyped slot its letter doesn't change whether printf can say it.
     proof writes_what_it_can(slot.format, exact)
     specifier = write_format(made_explicit(slot.format, exact)) catch missing {
       fail template.refusal(at, :no_equivalent(missing))

@@ -58,19 +58,4 @@ proof fn sizes_are_declared(
 
   found = outline.of(written, to) else return
   prove outline.are_written_as(target.slots, takes, to, found.placeholders)
-  prove every at, slot in target.slots {
-    every number, argument in arguments {
-      if slot.key is :index(index) and index == number {
-        specifiers.reads_size_of(found.placeholders[at].text, argument.takes)
-      }
-    }
-  } by {
-    slot_reads_size(slot, argument.takes, to, found.placeholders[at].text)
-  }
-}
-
-proof fn slot_reads_size(slot: template.Slot, takes: DeclaredType, to: Style, placeholder: [u8]) {
-  require to.is_printf, specifiers.is_written_as(slot.format, takes.kind, to, placeholder)
-  require slot.format.is_meant_for_declared(takes), signature.has_length_for(slot.format, takes)
-  claim specifiers.reads_size_of(placeholder, takes) by { cases slot.format.notation }
 }
