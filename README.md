@@ -121,16 +121,26 @@ These are proved of `convert`, from the texts that you pass to the texts that it
 - **Reading.** A text can be read if its literal marks are doubled, its slots are all validly named, all numbered or all bare, as its style allows, and each has at most a width, a precision and one of the letters `scdoxXfFeEgG`, as in `%2$8.2f` or `{count:5d}`. That's for numbers below 2^31, and no precision on an integer.
 - `convert` ends on any input.
 
+Literals, Slots, Formats and Reading are proved of `convert_declared` too, and so are these:
+
+- **The list** is exactly the declared arguments, with their order and types, and the names that are given above. No two share a name.
+- **Independence.** Whether and how a text converts depends only on that text, its locale, the styles, the declaration and the preferred names.
+- **Translations.** Each one comes back exactly once, converted or left out, and both lists keep the given order.
+- **Faults.** A text converts exactly when it can be read, and has no undeclared argument, no slot that isn't meant for its declared type, no NUL byte for printf, no order that the target can't reach and no format that the target can't say. The group is refused whole exactly when the message doesn't convert, or the declaration or the preferred names have a fault.
+- **Sizes.** For printf, a 64-bit integer's slot has `ll` and isn't `%c`. Any other slot has no length modifier, or is `%lc`.
+- `convert_declared` ends on any input.
+
 It's also proved that if a text that the package wrote is read again, it has the literals and the arguments that it was written from (proved.stet).
 
 The claims rest on outline.stet and specifiers.stet, which say how a formatter divides up a text, and share no code with the readers and writers. Which formats a target can say is defined in formats.stet, and errs toward refusing, as with `%+.3d` for braces. No proof can show that these match the real formatters.
 
 These are only tested:
 
-- Reading and writing fill, alignment, signs, `#`, `0`, thousands separators and length modifiers. The proofs about an untyped slot's type and about refusals take those as they were read.
+- Reading and writing fill, alignment, signs, `#`, `0` and thousands separators, and reading length modifiers. The proofs about an untyped slot's type and about faults take those as they were read.
+- That `convert` keeps a length modifier, and that under a declaration `%lc` keeps its `l` and `%c` gains none.
 - That texts with those, or with `%i`, `%u`, `{0:b}`, `{0:n}`, `{0:%}` or `%.2x`, can be read at all, and that a format which its formatter rejects is refused.
 - Which length modifiers mean the same C type. Every pair is compared with a table of C's types.
 - Which texts count as names. It's proved only that a name isn't empty and has no brace or colon.
-- Which reason, locale and offset a refusal has.
+- Which reason, locale and offset a refusal has. So it's proved that a translation that's left out has a fault, but only tested that it's the one reported.
 
-Generated groups, with bare and numbered slots, widths, mixed types and preferred names, are compared with a model of what they print and why they're refused. Over 45,000 formats are compared with the real `snprintf` and `str.format` (test/hosts.sh). Four internal lookups are checked at run time, and no other index or sum in this package can fail.
+Generated groups, with bare and numbered slots, widths, mixed types and preferred names, are compared with a model of what they print and why they're refused, with a declaration and without. Over 45,000 formats are compared with the real `snprintf` and `str.format` (test/hosts.sh), which are also passed values of each declared type. Four internal lookups are checked at run time, and no other index or sum in this package can fail.
