@@ -15,6 +15,7 @@ None.
 9. Under a declaration, no translation can change the argument list, or whether and how any other text converts.
 10. Under a declaration, unless the group is refused whole, every given translation comes back exactly once, either converted or left out with a fault that it really has.
 11. Given the declared values in the declared order, no converted text reads a value that wasn't passed, or at the wrong type or size.
+12. The snake case option never changes literal text or a slot's format.
 
 ## Other rules
 - The formatters are C's printf and Python's `str.format`.
@@ -44,3 +45,8 @@ None.
 - A declaration is at fault if it has a key twice, or one that the source style can't have. A preferred name may be for an unused argument, but not for an undeclared one.
 - A group with several faults is refused for one in the declaration first, then in the preferred names, and then in the message.
 - The reasons and types that only a declaration has aren't cases of `Reason` or `ArgumentType`, since callers of `convert` may match on all of those.
+
+### With snake case names
+- Only an argument's own name is respelled. Preferred and default names aren't, keys keep the source's spelling everywhere, and offsets count bytes in the given text.
+- Arguments are never merged (rule 2). If two would get one name, as in "{userName} {user_name}", the whole group is refused with `:duplicate_name` and the new spelling. That holds whatever the target style is, and even if one is only in a translation, or is declared and unused. A preferred name for either settles it.
+- Under a declaration, a slot has to spell its key as it's declared. So with `userName` declared, a translation that has "{user_name}" is left out.
