@@ -17,8 +17,16 @@ pub data Argument {
 pub data Group { templates: List<Template>, arguments: List<Argument> }
 
 // Returns the same templates, with the keys that their slots have in the target style.
-pub fn retarget(templates: [Template], to: Style, preferred: Map<Key, Text>) -> Group {
-  claim if succeeds { is_argument_list(result.arguments, templates, to, preferred) }
+pub fn retarget(
+  templates: [Template],
+  to: Style,
+  preferred: Map<Key, Text>,
+  snake_case: Bool,
+) -> Group {
+  claim if succeeds {
+    is_argument_list(result.arguments, templates, to, preferred, snake_case)
+  }
+
   claim if succeeds {
     result.templates.size == templates.size and every at, template in templates {
       is_retargeted(template, result.templates[at], result.arguments, to)
@@ -39,10 +47,10 @@ pub fn retarget(templates: [Template], to: Style, preferred: Map<Key, Text>) -> 
     every template in result.templates { template.is_safe_to_write() }
   }
 
-  claim succeeds == can_retarget(templates, list_keys(templates).keys(), to, preferred)
+  claim succeeds == can_retarget(templates, list_keys(templates).keys(), to, preferred, snake_case)
 
   keys = list_keys(templates)
-  chosen = names.choose(keys, preferred)
+  chosen = names.choose(keys, preferred, snake_case)
   agreed = reconcile_types(templates)
   if to.is_printf { check_lengths(templates) }
 

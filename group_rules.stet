@@ -6,11 +6,12 @@ pub spec fn is_argument_list(
   templates: [Template],
   to: Style,
   preferred: Map<Key, Text>,
+  snake_case: Bool,
 ) -> Bool {
   are_distinct(arguments)
     and is_key_list(arguments.map(argument => argument.source), templates)
     and every argument in arguments {
-      argument.name == names.name_for(argument.source, preferred)
+      argument.name == names.name_for(argument.source, preferred, snake_case)
         and is_type_for(argument.takes, argument.source, templates, to)
     }
 }
@@ -124,8 +125,9 @@ pub spec fn can_retarget(
   keys: [Key],
   to: Style,
   preferred: Map<Key, Text>,
+  snake_case: Bool,
 ) -> Bool {
-  names.can_name(keys, preferred)
+  names.can_name(keys, preferred, snake_case)
     and types_agree(templates)
     and (not to.is_printf or lengths_agree(templates))
     and every template in templates { can_reach(template, keys, to) }

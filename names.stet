@@ -29,11 +29,14 @@ fn is_name_char(char: Char) -> Bool {
 }
 
 // Returns a name for each key, in the same order.
-pub fn choose(keys: Set<Key>, preferred: Map<Key, Text>) -> Set<Text> fails Refusal {
-  claim succeeds == can_name(keys.keys(), preferred)
+pub fn choose(keys: Set<Key>, preferred: Map<Key, Text>, snake_case: Bool) -> Set<Text>
+    fails Refusal {
+  claim succeeds == can_name(keys.keys(), preferred, snake_case)
   claim if succeeds { result.size == keys.size }
   claim if succeeds {
-    every at in 0..keys.size { result.key_at(at) == name_for(keys.key_at(at), preferred) }
+    every at in 0..keys.size {
+      result.key_at(at) == name_for(keys.key_at(at), preferred, snake_case)
+    }
   }
 
   for key, name in preferred {
@@ -49,38 +52,69 @@ pub fn choose(keys: Set<Key>, preferred: Map<Key, Text>) -> Set<Text> fails Refu
   var chosen = Set<Text>()
   for at in 0..keys.size {
     invariant chosen.size == at and every done in 0..at {
-      chosen.key_at(done) == name_for(keys.key_at(done), preferred)
+      chosen.key_at(done) == name_for(keys.key_at(done), preferred, snake_case)
     }
 
     key = keys.key_at(at)
-    name = preferred.get(key) else default_name(key)
+    name = preferred.get(key) else default_name(key, snake_case)
     if not chosen.add(name) { fail Refusal { reason: :duplicate_name(name) } }
   }
 
   chosen
 }
 
-fn default_name(key: Key) -> Text {
+fn default_name(key: Key, snake_case: Bool) -> Text {
   match key {
     :index(index) => "arg{index}"
+    :name(name) if snake_case => to_snake_case(name)
     :name(name) => name
   }
 }
 
+fn to_snake_case(name: Str) -> Text {
+  var spelled = "", follows_small_or_digit = false
+  for char in name.chars {
+    if follows_small_or_digit and char is 'A'..='Z' { spelled.push('_') }
+    spelled.push_char(if char == '-' { '_' } else { char.lower_ascii() })
+    follows_small_or_digit = char is 'a'..='z' | '0'..='9'
+  }
+
+  spelled
+}
+
 // An argument has the name that's preferred for it, or else its own, or else one from its index.
-pub spec fn name_for(key: Key, preferred: Map<Key, Text>) -> [u8] {
+pub spec fn name_for(key: Key, preferred: Map<Key, Text>, snake_case: Bool) -> [u8] {
   if preferred.get(key) is some(name) { return name }
   match key {
     :index(index) => "arg".bytes + signed_decimal(index)
+    :name(name) if snake_case => in_snake_case(name)
     :name(name) => name
+  }
+}
+
+// This can go by bytes, since no byte of a character outside ASCII is in ASCII.
+spec fn in_snake_case(name: [u8]) -> [u8] {
+  last = name.last() else return []
+  before = name[..name.size - 1]
+  in_snake_case(before) + respelled(last, before.last())
+}
+
+spec fn respelled(byte: u8, previous: u8?) -> [u8] {
+  match byte {
+    '-' => ['_']
+    'A'..='Z' if previous is some('a'..='z' | '0'..='9') => ['_', byte - 'A' + 'a']
+    'A'..='Z' => [byte - 'A' + 'a']
+    else => [byte]
   }
 }
 
 // Whether each preferred name is a name, and is for an argument, and no two arguments would share
 // one.
-pub spec fn can_name(keys: [Key], preferred: Map<Key, Text>) -> Bool {
+pub spec fn can_name(keys: [Key], preferred: Map<Key, Text>, snake_case: Bool) -> Bool {
   (every key, name in preferred { keys.has(key) and is_name(name) }) and every j in 0..keys.size {
-    every i in 0..j { name_for(keys[i], preferred) != name_for(keys[j], preferred) }
+    every i in 0..j {
+      name_for(keys[i], preferred, snake_case) != name_for(keys[j], preferred, snake_case)
+    }
   }
 }
 

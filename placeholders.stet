@@ -36,13 +36,16 @@ pub data Converted {
 }
 
 // Converts the whole group, or refuses all of it with the first fault that it finds. `names`
-// has any preferred names, each under the key that its argument has in the source.
+// has any preferred names, each under the key that its argument has in the source. With
+// `snake_case`, an argument's own name is respelled, as "userName" is to "user_name", and its key
+// stays as it was.
 export fn convert(
   message: Str,
   translations: [Translation],
   from: Style,
   to: Style,
   names: Map<Key, Text> = Map(),
+  snake_case: Bool = false,
 ) -> Converted fails Refusal {
   claim terminates
   claim if succeeds {
@@ -57,7 +60,13 @@ export fn convert(
   }
 
   claim if succeeds {
-    group.is_argument_list(result.arguments, read_all(message, translations, from), to, names)
+    group.is_argument_list(
+      result.arguments,
+      read_all(message, translations, from),
+      to,
+      names,
+      snake_case,
+    )
   }
 
   claim if are_common(message, translations, from) {
@@ -66,14 +75,14 @@ export fn convert(
 
   claim if read_all(message, translations, from) returns parsed {
     succeeds
-      == (group.can_retarget(parsed, group.list_keys(parsed).keys(), to, names)
+      == (group.can_retarget(parsed, group.list_keys(parsed).keys(), to, names, snake_case)
         and every each in parsed { each.can_be_in(to) }
         and not ((from.is_printf or to.is_printf) and has_nul(message, translations)))
   }
 
   sources = read_all(message, translations, from)
   if from.is_printf or to.is_printf { check_for_nul(message, translations) }
-  converted = group.retarget(sources, to, names)
+  converted = group.retarget(sources, to, names, snake_case)
   proof formats_are_kept(sources, converted, to)
   texts = write_all(converted, to)
   proof texts_are_converted(message, translations, from, sources, converted, texts, to)

@@ -40,7 +40,10 @@ pub fn of(declaration: [Declared], from: Style, preferred: Map<Key, Text>) -> Si
   claim if succeeds { is_argument_list(result.arguments, declaration, preferred) }
 
   keys = list_keys(declaration, from)
-  chosen = names.choose(keys, preferred) catch fault { fail refusal.under_declaration(fault) }
+  chosen = names.choose(keys, preferred, snake_case: false) catch fault {
+    fail refusal.under_declaration(fault)
+  }
+
   arguments = List.filled_by(declaration.size, at => {
     Declared { source, takes } = declaration[at]
     DeclaredArgument { source, name: chosen.key_at(at), takes }

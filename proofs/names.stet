@@ -12,7 +12,7 @@ proof fn ascii_is_a_char(text: Str, at: Int) {
   }
 }
 
-pub proof fn name_is_a_label(key: Key, keys: [Key], preferred: Map<Key, Text>) {
-  require can_name(keys, preferred), key.is_safe_to_write()
-  claim can_be_label(name_for(key, preferred))
+pub proof fn name_is_a_label(key: Key, keys: [Key], preferred: Map<Key, Text>, snake_case: Bool) {
+  require can_name(keys, preferred, snake_case), key.is_safe_to_write()
+  claim can_be_label(name_for(key, preferred, snake_case))
 }

@@ -1,0 +1,92 @@
+import placeholders { Converted, Key, Refusal, Style, Translation, convert }
+import ./helpers { texts_of }
+
+fn in_snake_case(message: Str, take names: List<(Key, Text)> = []) -> Text {
+  convert(message, [], :named, :named, Map.of_pairs(names), snake_case: true).message
+}
+
+fn german(text: Str) -> List<Translation> { [Translation { locale: "de", text }] }
+
+fn keys_and_names(converted: Converted) -> List<(Key, Text)> {
+  converted.arguments.map(argument => (argument.source, argument.name))
+}
+
+test "names are respelled in every text and in the list, but only if that's asked for" {
+  message = `{userName} sent {file-count:d} files`
+  translation = `{file-count} Dateien von {userName}`
+  converted = convert(message, german(translation), :named, :named, snake_case: true)
+  expect texts_of(converted)
+    == [`{user_name} sent {file_count:d} files`, `{file_count} Dateien von {user_name}`]
+  expect keys_and_names(converted)
+    == [(:name("userName"), "user_name"), (:name("file-count"), "file_count")]
+  expect texts_of(convert(message, german(translation), :named, :named)) == [message, translation]
+}
+
+test "a capital gets an underscore only after a small letter or a digit of ASCII" {
+  expect in_snake_case(
+    `{userID} {HTMLBody} {line2Text} {Top-Score} {_Total} {größeMax} {Ärger} {caféName}`
+  ) == `{user_id} {htmlbody} {line2_text} {top_score} {_total} {größe_max} {Ärger} {caféname}`
+  expect in_snake_case(`{aÄ} {n٣X} {a--B-} {aAzZ0A9Z}`) == `{aÄ} {n٣x} {a__b_} {a_az_z0_a9_z}`
+  expect in_snake_case("\{cafe\u{301}Name}") == "\{cafe\u{301}name}"
+}
+
+test "literal text and formats aren't respelled" {
+  expect in_snake_case(`Re-Send {{userName}} {errorCode:-<8X} 5%`)
+    == `Re-Send {{userName}} {error_code:-<8X} 5%`
+}
+
+test "preferred and default names aren't respelled" {
+  expect in_snake_case(`{userName} has {itemCount}`, [(:name("userName"), "FullName")])
+    == `{FullName} has {item_count}`
+
+  names: Map<Key, Text> = Map.of_pairs([(:index(1), "fileCount")])
+  expect convert("%s has %d", [], :sequential, :named, names, snake_case: true).message
+    == `{arg0} has {fileCount:d}`
+}
+
+test "the list has the new spelling whatever the target is" {
+  converted = convert(`{userName}`, [], :named, each(Style.all), snake_case: true)
+  expect keys_and_names(converted) == [(:name("userName"), "user_name")]
+}
+
+test "a preferred name isn't found under the new spelling" {
+  expect in_snake_case(`{userName}`, [(:name("user_name"), "user")]) fails Refusal {
+    reason: :unknown_argument(:name("user_name")),
+    ..,
+  }
+}
+
+test "a refusal has the source's key and offset" {
+  translations = german(`{aBcD} {fileCount:s}`)
+  expect convert(`{fileCount:d}`, translations, :named, :named, snake_case: true) fails Refusal {
+    reason: :type_conflict(:name("fileCount"), :integer, :text),
+    locale: "de",
+    offset: 7,
+  }
+
+  expect convert(`{aBcD} {eF:^9}`, [], :named, :sequential, snake_case: true) fails Refusal {
+    reason: :no_equivalent(:padding),
+    locale: none,
+    offset: 7,
+  }
+}
+
+test "two arguments that would get one spelling are refused, and never merged" {
+  other = each(`{user_name}`, `{user-name}`, `{UserName}`)
+  (message, translations) = each((`{userName}` + other, german("")), ("\{userName}", german(other)))
+  expect convert(message, translations, :named, each(Style.all), snake_case: true) fails Refusal {
+    reason: :duplicate_name("user_name"),
+    locale: none,
+    offset: none,
+  }
+}
+
+test "a preferred name can settle a clash, or cause one" {
+  expect in_snake_case(`{userName} {user_name}`, [(:name("userName"), "userName")])
+    == `{userName} {user_name}`
+  expect in_snake_case(`{userName} {b}`, [(:name("b"), "userName")]) == `{user_name} {userName}`
+  expect in_snake_case(`{userName} {b}`, [(:name("b"), "user_name")]) fails Refusal {
+    reason: :duplicate_name("user_name"),
+    ..,
+  }
+}
