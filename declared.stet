@@ -20,7 +20,7 @@ pub data DeclaredConverted {
 
 // `declaration` has the arguments in the order that callers of the converted templates will pass
 // them. A translation with a fault is left out, so this only fails for a fault in the declaration,
-// in `names` or in the message.
+// in `names` or in the message. `names` and `snake_case` are as in `convert`.
 export fn convert_declared(
   message: Str,
   translations: [Translation],
@@ -28,10 +28,11 @@ export fn convert_declared(
   to: Style,
   declaration: [Declared],
   names: Map<Key, Text> = Map(),
+  snake_case: Bool = false,
 ) -> DeclaredConverted fails DeclaredRefusal {
   claim terminates
   claim if succeeds {
-    signature.is_argument_list(result.arguments, declaration, names)
+    signature.is_argument_list(result.arguments, declaration, names, snake_case)
   }
 
   claim if succeeds {
@@ -52,7 +53,7 @@ export fn convert_declared(
   }
 
   // What becomes of a text is what `convert_text` says, and that's given no other text.
-  claim if signature.of(declaration, from, names) returns passed {
+  claim if signature.of(declaration, from, names, snake_case) returns passed {
     if convert_text(message, none, from, to, passed) returns text {
       succeeds and result.message == text and result.arguments == passed.arguments
     } else {
@@ -60,8 +61,8 @@ export fn convert_declared(
     }
   }
 
-  claim if not signature.is_sound(declaration, from, names) { fails }
-  claim if succeeds and signature.of(declaration, from, names) returns passed {
+  claim if not signature.is_sound(declaration, from, names, snake_case) { fails }
+  claim if succeeds and signature.of(declaration, from, names, snake_case) returns passed {
     every position, translation in translations {
       if convert_text(translation.text, translation.locale, from, to, passed) returns text {
         not is_left_out(position, result.left_out)
@@ -72,7 +73,7 @@ export fn convert_declared(
     }
   }
 
-  passed = signature.of(declaration, from, names)
+  passed = signature.of(declaration, from, names, snake_case)
   converted_message = convert_text(message, none, from, to, passed)
 
   var converted = List<Translation>(), left_out = List<LeftOut>()

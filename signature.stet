@@ -34,13 +34,19 @@ pub fn DeclaredArgument.by_kind(self) -> Argument {
   Argument { source: @source, name: @name, takes: @takes.kind }
 }
 
-pub fn of(declaration: [Declared], from: Style, preferred: Map<Key, Text>) -> Signature
-    fails DeclaredRefusal {
-  claim succeeds == is_sound(declaration, from, preferred)
-  claim if succeeds { is_argument_list(result.arguments, declaration, preferred) }
+pub fn of(
+  declaration: [Declared],
+  from: Style,
+  preferred: Map<Key, Text>,
+  snake_case: Bool,
+) -> Signature fails DeclaredRefusal {
+  claim succeeds == is_sound(declaration, from, preferred, snake_case)
+  claim if succeeds {
+    is_argument_list(result.arguments, declaration, preferred, snake_case)
+  }
 
   keys = list_keys(declaration, from)
-  chosen = names.choose(keys, preferred, snake_case: false) catch fault {
+  chosen = names.choose(keys, preferred, snake_case) catch fault {
     fail refusal.under_declaration(fault)
   }
 

@@ -4,7 +4,10 @@ import ./percent
 fn texts(keys: [Key]) -> List<Declared> { keys.map(source => Declared { source, takes: :text }) }
 
 fn sentence(keys: [Key], from: Style, take preferred: List<(Key, Text)> = []) -> Text {
-  _ = of(texts(keys), from, Map.of_pairs(preferred)) catch fault { return "{fault}" }
+  _ = of(texts(keys), from, Map.of_pairs(preferred), snake_case: false) catch fault {
+    return "{fault}"
+  }
+
   "it has no fault"
 }
 
@@ -15,17 +18,17 @@ test "the arguments are those declared, in their order, and are named as usual" 
   ]
 
   preferred: Map<Key, Text> = Map.of_pairs([(:index(0), "size")])
-  expect of(declaration, :numbered, preferred).arguments == [
+  expect of(declaration, :numbered, preferred, snake_case: false).arguments == [
     DeclaredArgument { source: :index(7), name: "arg7", takes: :float },
     DeclaredArgument { source: :index(0), name: "size", takes: :integer64 },
   ]
 
-  expect of([], each(Style.all), Map()).arguments.is_empty()
+  expect of([], each(Style.all), Map(), snake_case: false).arguments.is_empty()
 }
 
 test "a key can't be declared twice, even with another type" {
   declaration = texts([:name("a"), :name("b")]) + [Declared { source: :name("a"), takes: :float }]
-  expect of(declaration, :named, Map()) fails DeclaredRefusal {
+  expect of(declaration, :named, Map(), snake_case: false) fails DeclaredRefusal {
     reason: :declared_twice(:name("a")),
     locale: none,
     offset: none,
@@ -45,7 +48,7 @@ test "the named style has only valid names, and the others only numbers" {
 
   // A valid preferred name doesn't excuse the key.
   preferred: Map<Key, Text> = Map.of_pairs([(key, "valid")])
-  expect of(texts([key]), from, preferred) fails DeclaredRefusal {
+  expect of(texts([key]), from, preferred, snake_case: false) fails DeclaredRefusal {
     reason,
     locale: none,
     offset: none,
@@ -68,7 +71,7 @@ test "a fault in the declaration or the names is told with its key and no place"
 fn retargeted(text: Str, from: Style, takes: DeclaredType) -> Template {
   declaration = texts([:index(1)]) + [Declared { source: :index(0), takes }]
   source = if from.is_printf { percent.read(text, from) } else { braces.read(text, from) }
-  of(declaration, from, Map()).retarget(source, :numbered)
+  of(declaration, from, Map(), snake_case: false).retarget(source, :numbered)
 }
 
 test "slots are numbered by the declared order" {

@@ -2,9 +2,14 @@
 part of signature
 
 // Whether neither the declaration nor the preferred names have a fault.
-pub spec fn is_sound(declaration: [Declared], from: Style, preferred: Map<Key, Text>) -> Bool {
+pub spec fn is_sound(
+  declaration: [Declared],
+  from: Style,
+  preferred: Map<Key, Text>,
+  snake_case: Bool,
+) -> Bool {
   has_sound_keys(declaration, from)
-    and names.can_name(declaration.map(entry => entry.source), preferred, snake_case: false)
+    and names.can_name(declaration.map(entry => entry.source), preferred, snake_case)
 }
 
 spec fn has_sound_keys(declaration: [Declared], from: Style) -> Bool {
@@ -21,11 +26,12 @@ pub spec fn is_argument_list(
   arguments: [DeclaredArgument],
   declaration: [Declared],
   preferred: Map<Key, Text>,
+  snake_case: Bool,
 ) -> Bool {
   arguments.size == declaration.size and every j, argument in arguments {
     argument.source == declaration[j].source
       and argument.takes == declaration[j].takes
-      and argument.name == names.name_for(argument.source, preferred, snake_case: false)
+      and argument.name == names.name_for(argument.source, preferred, snake_case)
       and every i in 0..j {
         arguments[i].source != argument.source and arguments[i].name != argument.name
       }

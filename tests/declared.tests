@@ -198,3 +198,47 @@ test "a fault in the declaration is told first, and then one in the names" {
   expect whole_refusal([b, b], [(c, "d")])?.reason == DeclaredReason.declared_twice(b)
   expect whole_refusal([b], [(c, "d")])?.reason == DeclaredReason.general(:unknown_argument(c))
 }
+
+test "in snake case, every declared argument is respelled, used or not, and keeps its key" {
+  declaration = by_name([("folderName", :text), ("fileCount", :integer64), ("spareValue", :float)])
+  message = `{fileCount} files in {folderName}`
+  converted = convert_declared(message, [], :named, :numbered_printf, declaration, snake_case: true)
+  expect converted.message == "%2$lld files in %1$s"
+  expect converted.arguments.map(each => each.source) == declaration.map(each => each.source)
+  expect names_of(converted) == ["folder_name", "file_count", "spare_value"]
+  expect names_of(convert_declared(message, [], :named, :numbered_printf, declaration))
+    == ["folderName", "fileCount", "spareValue"]
+}
+
+fn greeting_in_snake_case(translations: [(Str, Str)]) -> DeclaredConverted {
+  declaration = by_name([("userName", :text)])
+  message = `Hello {userName}`
+  convert_declared(message, labeled(translations), :named, :named, declaration, snake_case: true)
+}
+
+test "in snake case, a translation is left out with the source's key and offset" {
+  converted =
+    greeting_in_snake_case([("de", `{userName}, hallo {nickName}`), ("it", `Ciao {userName}`)])
+  expect converted.message == `Hello {user_name}`
+  expect converted.translations == labeled([("it", `Ciao {user_name}`)])
+  expect faults_of(converted) == [(0, "de", 18, :undeclared(:name("nickName")))]
+}
+
+test "in snake case, a slot still has to spell its key as it's declared" {
+  converted = greeting_in_snake_case([("de", `Hallo {user_name}`)])
+  expect faults_of(converted) == [(0, "de", 6, :undeclared(:name("user_name")))]
+}
+
+test "declared keys with one spelling in snake case are refused, until one has a preferred name" {
+  declaration = by_name([("userId", :text), ("userID", :text)])
+  to = each(Style.all)
+  expect convert_declared("", [], :named, to, declaration, snake_case: true) fails DeclaredRefusal {
+    reason: :general(:duplicate_name("user_id")),
+    locale: none,
+    offset: none,
+  }
+
+  names: Map<Key, Text> = Map.of_pairs([(:name("userID"), "oldID")])
+  converted = convert_declared("", [], :named, to, declaration, names, snake_case: true)
+  expect names_of(converted) == ["user_id", "oldID"]
+}
