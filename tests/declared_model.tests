@@ -7,7 +7,12 @@ import placeholders {
 import ./model { Draft, Index, Kind, Shape, Source, is_printf, source_key, source_text }
 
 // The declaration is in the Map's order.
-data Setting { declared: Map<Index, DeclaredType>, from: Style, to: Style }
+data Setting {
+  declared: Map<Index, DeclaredType>,
+  from: Style,
+  to: Style,
+  snake_case: Bool = false,
+}
 
 table kind_of(takes: DeclaredType) -> Kind {
   :text                  => :text
@@ -61,8 +66,11 @@ fn Setting.slot_faults(
   reasons
 }
 
-fn Setting.name(self, index: Index) -> Text {
-  if @from == :named { "{source_key(index, @from)}" } else { "arg{index}" }
+fn Setting.name(self, index: Index) -> Text { model.default_name(index, @from, @snake_case) }
+
+fn Setting.shared_name(self) -> Text? {
+  names = @declared.map((index, _) => @name(index))
+  names.first_where(name => names.count(other => other == name) > 1)
 }
 
 fn Setting.check_text(self, source: Source, text: Str) {
@@ -99,11 +107,18 @@ fn Setting.check(self, message: Source, sources: [Source]) {
     @from,
     @to,
     declaration,
+    snake_case: @snake_case,
   ) catch refusal {
-    @check_refusal(message, none, refusal)
+    if @shared_name() is some(name) {
+      expect refusal == DeclaredRefusal { reason: :general(:duplicate_name(name)) }
+    } else {
+      @check_refusal(message, none, refusal)
+    }
+
     return
   }
 
+  expect @shared_name() is none
   expect converted.arguments.map(argument => (argument.source, argument.name, argument.takes))
     == @declared.map((index, takes) => (source_key(index, @from), @name(index), takes))
   @check_text(message, converted.message)
@@ -170,7 +185,7 @@ test "any translation is converted or left out just as it would be as the messag
   noise: Text,
   setting: Setting,
 ) {
-  Setting { declared, from, to } = setting
+  Setting { declared, from, to, .. } = setting
   declaration = declared.map((index, takes) => Declared { source: source_key(index, from), takes })
   texts =
     picks.map(bytes => bytes.map(pick => "{symbols[Int(pick) % symbols.size]}").join("")) + [noise]

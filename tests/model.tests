@@ -40,9 +40,17 @@ table Name | spelling: Str {
 }
 
 // `preferred` has a name for some indexes, which needn't be in use.
-data Case { texts: List<Source>, from: Style, to: Style, preferred: Map<Index, Name> = Map() }
+data Case {
+  texts: List<Source>,
+  from: Style,
+  to: Style,
+  preferred: Map<Index, Name> = Map(),
+  snake_case: Bool = false,
+}
 
-const names = ["d", "c", "b", "a"]
+// The first and the last have one spelling in snake case.
+const names = ["d", "cC", "b-B", "D"]
+const snake_case_names = ["d", "c_c", "b_b", "d"]
 
 table literal(piece: Piece) -> Str {
   :slot(_, _) => ""
@@ -97,6 +105,11 @@ pub fn bare(pieces: [Piece]) -> Source {
 
 pub fn source_key(index: Index, style: Style) -> Key {
   if style == :named { :name(names[index]) } else { :index(index) }
+}
+
+pub fn default_name(index: Index, style: Style, snake_case: Bool) -> Text {
+  if style != :named { return "arg{index}" }
+  if snake_case { snake_case_names[index] } else { names[index] }
 }
 
 pub fn is_meant_for(shape: Shape, style: Style, kind: Kind) -> Bool {
@@ -160,7 +173,7 @@ fn Case.order(self) -> List<Index> {
 
 fn Case.name(self, index: Index) -> Text {
   if @preferred.get(index) is some(name) { return name.spelling }
-  if @from == :named { names[index] } else { "arg{index}" }
+  default_name(index, @from, @snake_case)
 }
 
 fn Case.can_reach(self, source: Source) -> Bool {
@@ -242,7 +255,7 @@ fn Case.convert(self) -> Converted {
 
   preferred: Map<Key, Text> =
     Map.of_pairs(@preferred.map((index, name) => (source_key(index, @from), "{name.spelling}")))
-  convert(source_text(@texts[0], @from), translations, @from, @to, preferred)
+  convert(source_text(@texts[0], @from), translations, @from, @to, preferred, @snake_case)
 }
 
 fn Case.check(self) {
@@ -315,7 +328,8 @@ test "a group prints what it did, or is refused for its first fault" (
   preferred: Map<Index, Name>,
 ) {
   texts = ([message] + translations).map(source_of)
-  for case in [Case { texts, from, to }, Case { texts, from, to, preferred }] {
+  unnamed = Case { texts, from, to, snake_case: each(false, true) }
+  for case in [unnamed, Case { ..unnamed, preferred }] {
     case.check()
     case.without_conflicts().check()
   }
@@ -368,6 +382,7 @@ test "so does every choice of names for two arguments and one that's unused" {
   from = each(Style.all)
   to = each(Style.all)
   texts = [bare([:slot(0, :plain), :slot(1, :plain)]), Source { pieces: [:slot(0, :plain)] }]
+  snake_case = each(false, true)
   choices: List<Name?> = [none] + Name.all.map(name => some(name))
   for first in choices {
     for second in choices {
@@ -376,7 +391,7 @@ test "so does every choice of names for two arguments and one that's unused" {
         if first is some(name) { preferred[0] = name }
         if second is some(name) { preferred[1] = name }
         if unused is some(name) { preferred[2] = name }
-        Case { texts, from, to, preferred }.check()
+        Case { texts, from, to, preferred, snake_case }.check()
       }
     }
   }
