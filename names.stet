@@ -72,8 +72,17 @@ fn default_name(key: Key, snake_case: Bool) -> Text {
 }
 
 fn to_snake_case(name: Str) -> Text {
+  claim result == in_snake_case(name)
+
   var spelled = "", follows_small_or_digit = false
+  spec var done: [u8] = []
   for char in name.chars {
+    invariant done + _rest.bytes == name and spelled == in_snake_case(done)
+    invariant follows_small_or_digit == (done.last() is some('a'..='z' | '0'..='9'))
+
+    proof respells_one_more(done, char)
+    spec done = done + utf8_of(Int(char))
+
     if follows_small_or_digit and char is 'A'..='Z' { spelled.push('_') }
     spelled.push_char(if char == '-' { '_' } else { char.lower_ascii() })
     follows_small_or_digit = char is 'a'..='z' | '0'..='9'
@@ -94,6 +103,13 @@ pub spec fn name_for(key: Key, preferred: Map<Key, Text>, snake_case: Bool) -> [
 
 // This can go by bytes, since no byte of a character outside ASCII is in ASCII.
 spec fn in_snake_case(name: [u8]) -> [u8] {
+  // The new spelling can't spill into its slot's format or the literal text.
+  claim can_be_label(result) == can_be_label(name)
+  claim every byte in result { byte is not '-' | 'A'..='Z' }
+
+  // A name that callers already spell this way keeps working.
+  claim if every byte in name { byte is not '-' | 'A'..='Z' } { result == name }
+
   last = name.last() else return []
   before = name[..name.size - 1]
   in_snake_case(before) + respelled(last, before.last())

@@ -16,3 +16,19 @@ pub proof fn name_is_a_label(key: Key, keys: [Key], preferred: Map<Key, Text>, s
   require can_name(keys, preferred, snake_case), key.is_safe_to_write()
   claim can_be_label(name_for(key, preferred, snake_case))
 }
+
+proof fn only_ascii_is_respelled(start: [u8], ending: [u8]) {
+  require every byte in ending { byte >= 128 }
+  claim in_snake_case(start + ending) == in_snake_case(start) + ending
+
+  if ending.size > 0 { only_ascii_is_respelled(start, ending[..ending.size - 1]) }
+}
+
+proof fn respells_one_more(done: [u8], char: Char) {
+  spec bytes = utf8_of(Int(char))
+
+  claim in_snake_case(done + bytes)
+    == in_snake_case(done) + if Int(char) < 128 { respelled(bytes[0], done.last()) } else { bytes }
+
+  if Int(char) >= 128 { only_ascii_is_respelled(done, bytes) }
+}
