@@ -69,6 +69,35 @@ left out translation fr, at byte 22: argument dossier isn't declared
 - **A bad translation is left out, so look at `left_out`.** Each entry has the translation's `position`, counted from 0, and a `refusal` with its `reason`, `locale` and `offset`. The reason is `:undeclared`, `:wrong_type`, or `:general` around one of `convert`'s.
 - **The call fails** with a `DeclaredRefusal` only for a fault in the message, the preferred names or the declaration. A declaration can't have a key twice (`:declared_twice`), or one that the source style can't have (`:bad_key`).
 
+## Names in snake case
+
+If your code writes `user_name` where the messages have `{userName}`, pass `snake_case: true` to `convert` or `convert_declared`, as demo/snake_case/main.stet does. In Python that's `snake_case=True`. It's off unless you ask for it.
+
+```stet
+import local/placeholders { Translation }
+
+fn main() {
+  message = `{userName} sent {file-count:d} files`
+  translations = [Translation { locale: "de", text: `{file-count} Dateien von {userName}` }]
+
+  converted = placeholders.convert(message, translations, :named, :named, snake_case: true)
+  Console.print(converted.message)
+  for each in converted.translations { Console.print("{each.locale}: {each.text}") }
+  for argument in converted.arguments { Console.print("{argument.source} is now {argument.name}") }
+}
+```
+```text
+{user_name} sent {file_count:d} files
+de: {file_count} Dateien von {user_name}
+userName is now user_name
+file-count is now file_count
+```
+
+- **The spelling.** Each `-` becomes `_`. Each capital from A to Z becomes its small letter, with a `_` before it if it followed one of a to z or 0 to 9. Everything else stays, including all that's outside ASCII. So `userID` becomes `user_id`, and `HTMLBody` becomes `htmlbody`.
+- **Only an argument's own name is respelled,** both in the texts and in the list, whatever the target style. A preferred name is used just as you give it, and `arg0` stays `arg0`.
+- **Keys keep the source's spelling,** so write `:name("userName")` in preferred names and in a declaration, and expect it in `source` and in refusals.
+- **Two arguments can't get one name.** `{userName} {user_name}` is refused with `:duplicate_name("user_name")`, until you prefer another name for one of them.
+
 ## Styles
 
 | Style | Looks like | Formatter | Literals | As a target, it refuses a text that |
@@ -86,7 +115,7 @@ Any text may leave off the last arguments. As a source, either printf style acce
 
 - **Order.** Numbered arguments keep their order. If no text uses a number, it's left out and the later ones move up. Named arguments are listed as they first appear, starting with the message.
 - **`source`** is the argument's key in the source: `:name("user")`, or `:index(0)` for the first `%s`, for `%1$s` and for `{0}`.
-- **`name`** is the one that you preferred for that key, or else the argument's own, or else `arg0`, `arg1` and so on, by its source index.
+- **`name`** is the one that you preferred for that key, or else the argument's own (in snake case, if you ask), or else `arg0`, `arg1` and so on, by its source index.
 - **`takes`** is what callers may pass. An untyped slot such as `{0}` takes its type from the argument's other slots, so with `{0:d}` in any text it becomes `%d`. For braces, a type may stay open, as `:anything`, `:number` or `:text_or_float`. printf needs an exact one, so there an open type becomes `:text`, or `:integer` for a number. Write `{0:f}` in one text if it's really a float.
 
 ## Refusals
@@ -130,6 +159,8 @@ Literals, Slots, Formats and Reading are proved of `convert_declared` too, and s
 - **Sizes.** For printf, a 64-bit integer's slot has `ll` and isn't `%c`. Any other slot has no length modifier, or is `%lc`.
 - `convert_declared` ends on any input.
 
+All of those hold with `snake_case` on or off. So it never changes literal text, or a slot's width, precision or letter, and no two arguments come to share a name. It's proved that a name is respelled byte for byte as described above, and that one with no `-` and no capital from A to Z stays as it is.
+
 It's also proved that if a text that the package wrote is read again, it has the literals and the arguments that it was written from (proved.stet).
 
 The claims rest on outline.stet and specifiers.stet, which say how a formatter divides up a text, and share no code with the readers and writers. Which formats a target can say is defined in formats.stet, and errs toward refusing, as with `%+.3d` for braces. No proof can show that these match the real formatters.
@@ -143,4 +174,4 @@ These are only tested:
 - Which texts count as names. It's proved only that a name isn't empty and has no brace or colon.
 - Which reason, locale and offset a refusal has. So it's proved that a translation that's left out has a fault, but only tested that it's the one reported.
 
-Generated groups, with bare and numbered slots, widths, mixed types and preferred names, are compared with a model of what they print and why they're refused, with a declaration and without. Over 45,000 formats are compared with the real `snprintf` and `str.format` (test/hosts.sh), which are also passed values of each declared type. Four internal lookups are checked at run time, and no other index or sum in this package can fail.
+Generated groups, with bare and numbered slots, widths, mixed types and preferred names, are compared with a model of what they print and why they're refused, with a declaration and without, and with `snake_case` on and off. Over 45,000 formats are compared with the real `snprintf` and `str.format` (test/hosts.sh), which are also passed values of each declared type. Four internal lookups are checked at run time, and no other index or sum in this package can fail.
