@@ -140,38 +140,58 @@ A converted slot prints what the source did, with these exceptions:
 
 ## What's proved, and what's tested
 
-These are proved of `convert`, from the texts that you pass to the texts that it returns:
+These are proved of both `convert` and `convert_declared`, from the texts that you pass to the texts that they return:
 
 - **Literals.** Each text prints the same literal bytes as its own source, around the same number of slots. So braces and percent signs still print as themselves.
 - **Slots.** Each slot takes the argument that it took before, by the one name or number that the argument has in every text. A sequential text takes the arguments one by one from the first.
-- **Formats.** Each slot keeps its width, precision and letter, and that letter can print its argument's type. The only changes are between printf and braces. For braces, `%s` loses its letter, `%i` and `%u` become `d`, and the precision of `%.2x` becomes a width. For printf, an untyped slot gets its type's letter, and 15 digits if it's a float with no precision.
-- **Arguments.** The list has just the arguments that some slot uses, once each, in the order and with the names that are given above. No two share a name. `takes` allows just the values that all of the argument's slots are meant for, or for printf the first of text, integer and float among those. Python may print more, such as an integer in `{0:f}` or text in `{0:>05}`.
-- **Refusals.** If its texts can be read, a group is refused exactly when it has a fault in its preferred names, types that conflict, a NUL byte or conflicting length modifiers for printf, an order that the target can't reach, or a format that the target can't say.
-- **Reading.** A text can be read if its literal marks are doubled, its slots are all validly named, all numbered or all bare, as its style allows, and each has at most a width, a precision and one of the letters `scdoxXfFeEgG`, as in `%2$8.2f` or `{count:5d}`. That's for numbers below 2^31, and no precision on an integer.
-- `convert` ends on any input.
+- **Formats.** Each slot keeps its width, precision and letter, and that letter can print its argument's type. Those three change only between printf and braces:
+  - Going to braces, `%s` loses its letter, `%i` and `%u` become `d`, and the precision of `%.2x` becomes a width.
+  - Going to printf, an untyped slot gets its type's letter, and 15 digits if it's a float with no precision.
+- **Names.** Each argument is named as described above, with the exact snake case spelling if you ask for it. No two share a name.
+- **Reading.** A simple text is never refused as unreadable. A text is simple if all of these hold:
+  - Its literal braces or percent signs are doubled, where its style needs that.
+  - Its slots all have valid names, all have numbers, or all have neither, as its style allows.
+  - Each slot has at most a width, a precision and one of the letters `scdoxXfFeEgG`, as in `%2$8.2f` or `{count:5d}`.
+  - Its numbers are below 2^31, and no integer has a precision.
+- **Ending.** No input makes a call run forever.
 
-Literals, Slots, Formats and Reading are proved of `convert_declared` too, and so are these:
+These are proved of `convert`:
 
-- **The list** is exactly the declared arguments, with their order and types, and the names that are given above. No two share a name.
-- **Independence.** Whether and how a text converts depends only on that text, its locale, the styles, the declaration and the preferred names.
+- **The list** has just the arguments that some slot uses, once each, in the order that's given under Arguments.
+- **Types.** `takes` allows just the values that all of the argument's slots are meant for. For printf, it's the first of text, integer and float among those. Python may print more, such as an integer in `{0:f}` or text in `{0:>05}`.
+- **Refusals.** If its texts can be read, a group is refused exactly when it has one of these:
+  - A preferred name that's invalid or is for no argument, or two arguments that would get one name.
+  - Types that conflict, or length modifiers that conflict for a printf target.
+  - A NUL byte, if either style is printf's.
+  - An order or a format that the target can't say.
+
+These are proved of `convert_declared`:
+
+- **The list** is exactly the declared arguments, with their order and types.
+- **Independence.** No translation can change whether or how another text converts.
 - **Translations.** Each one comes back exactly once, converted or left out, and both lists keep the given order.
-- **Faults.** A text converts exactly when it can be read, and has no undeclared argument, no slot that isn't meant for its declared type, no NUL byte for printf, no order that the target can't reach and no format that the target can't say. The group is refused whole exactly when the message doesn't convert, or the declaration or the preferred names have a fault.
-- **Sizes.** For printf, a 64-bit integer's slot has `ll` and isn't `%c`. Any other slot has no length modifier, or is `%lc`.
-- `convert_declared` ends on any input.
+- **Faults.** A text converts exactly when it can be read and has none of these:
+  - An undeclared argument, or a slot that isn't meant for its declared type.
+  - A NUL byte, if either style is printf's.
+  - An order or a format that the target can't say.
+- **Refusals.** The whole group is refused exactly when the message doesn't convert, the declaration or a preferred name has a fault, or two arguments would get one name.
+- **Sizes.** For a printf target, a 64-bit integer's slot has `ll` and isn't `%c`. Any other slot has no length modifier, or is `%lc`.
 
-All of those hold with `snake_case` on or off. So it never changes literal text, or a slot's width, precision or letter, and no two arguments come to share a name. It's proved that a name is respelled byte for byte as described above, and that one with no `-` and no capital from A to Z stays as it is.
+All of those hold with `snake_case` on or off. So it never changes literal text, or a slot's width, precision or letter.
 
-It's also proved that if a text that the package wrote is read again, it has the literals and the arguments that it was written from (proved.stet).
+The proofs have two limits:
 
-The claims rest on outline.stet and specifiers.stet, which say how a formatter divides up a text, and share no code with the readers and writers. Which formats a target can say is defined in formats.stet, and errs toward refusing, as with `%+.3d` for braces. No proof can show that these match the real formatters.
+- **They don't rule out a panic.** They say what's true when a call returns or refuses. Four internal lookups of an argument are checked on every call, and would panic if they failed. No other index or sum in this package can fail.
+- **They rest on our own description of the formatters,** and it's only tested that the real ones match it. outline.stet and specifiers.stet say how a text divides into literals and slots. formats.stet says which formats a target can say, and errs toward refusing, as with `%+.3d` for braces.
 
 These are only tested:
 
-- Reading and writing fill, alignment, signs, `#`, `0` and thousands separators, and reading length modifiers. The proofs about an untyped slot's type and about faults take those as they were read.
+- That printf or `str.format` accepts each converted text, and that this package can read it again. If the package does read it, it's proved to find the same literals and arguments (proved.stet).
+- That fill, alignment, signs, `#`, `0` and thousands separators are read and carried over correctly. So a slot's width is proved, but not which side is padded, or with what. The rules about types, faults and refusals trust what was read.
+- That length modifiers are read correctly, and which of them mean the same C type.
 - That `convert` keeps a length modifier, and that under a declaration `%lc` keeps its `l` and `%c` gains none.
-- That texts with those, or with `%i`, `%u`, `{0:b}`, `{0:n}`, `{0:%}` or `%.2x`, can be read at all, and that a format which its formatter rejects is refused.
-- Which length modifiers mean the same C type. Every pair is compared with a table of C's types.
-- Which texts count as names. It's proved only that a name isn't empty and has no brace or colon.
+- Which texts can be read besides the simple ones. That includes accepting flags, `%lld`, `%i`, `%u`, `%.2x`, `{0:b}`, `{0:n}` and `{0:%}`, and refusing a format that its formatter rejects, or a text that mixes `%s` with `%1$s`.
+- Which names are valid. It's proved only that a name isn't empty and has no brace or colon.
 - Which reason, locale and offset a refusal has. So it's proved that a translation that's left out has a fault, but only tested that it's the one reported.
 
-Generated groups, with bare and numbered slots, widths, mixed types and preferred names, are compared with a model of what they print and why they're refused, with a declaration and without, and with `snake_case` on and off. Over 45,000 formats are compared with the real `snprintf` and `str.format` (test/hosts.sh), which are also passed values of each declared type. Four internal lookups are checked at run time, and no other index or sum in this package can fail.
+The tests compare generated groups with a model of what they print and why they're refused, with a declaration and without, and with `snake_case` on and off. They compare over 45,000 formats with the real `snprintf` and `str.format` (test/hosts.sh), which are also passed values of each declared type.
