@@ -127,6 +127,15 @@ def brace_templates():
     return ["{0:" + "".join(part) + "}" for part in parts]
 
 
+def short_brace_templates():
+    parts = (itertools.product("0#.,%5f+>", repeat=size) for size in range(6))
+    return ["{0:" + "".join(part) + "}" for part in itertools.chain(*parts)]
+
+
+def is_number_pattern(braces):
+    return re.fullmatch(r"\{0:[0#][0#.,%]*}", braces) is not None
+
+
 class Formatters(unittest.TestCase):
     def test_printf_formats_print_the_same(self):
         carried = 0
@@ -150,11 +159,12 @@ class Formatters(unittest.TestCase):
                     self.assertEqual(braces.format(value), expected, (printf, braces))
         self.assertGreater(carried, 10_000)
 
-    def test_brace_formats_are_read_exactly_when_python_accepts_them(self):
-        for braces in brace_templates():
+    def test_brace_formats_are_read_exactly_when_only_python_gives_them_a_meaning(self):
+        for braces in brace_templates() + short_brace_templates():
             expected = printed_by_python(braces)
             again, _ = attempt(braces, Style.numbered, Style.numbered)
-            self.assertEqual(again is not None, bool(expected), braces)
+            is_readable = bool(expected) and not is_number_pattern(braces)
+            self.assertEqual(again is not None, is_readable, braces)
             if again is not None:
                 self.assertEqual(printed_by_python(again), expected, (braces, again))
 
