@@ -128,6 +128,7 @@ Any text may leave off the last arguments. As a source, either printf style acce
 - A width, a precision or a printf argument's number of 2^31 or more, which C's `int` can't hold.
 - A NUL byte, if either style is printf's, since C stops printing there.
 - Syntax that it doesn't read, such as `%*d`, `%p`, `%@`, `{0!r}`, `{0:z.1f}`, `{user.name}`, .NET's `{0,5}` and ICU's plurals.
+- Another platform's number pattern, such as `{0:0.00}` or `{0:#,##0}`, whatever the target. That's any brace format that begins with `0` or `#`, and has only `0`, `#`, `.`, `,` and `%`.
 
 ## Where the formatters differ
 

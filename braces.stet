@@ -11,6 +11,7 @@ import ./specifiers { Pieces, eaten }
 import ./template { Key, Slot, Style, Template }
 
 const brace = ascii_set("\{}")
+const pattern_symbols = ascii_set("0#.,%")
 
 pub fn read(text: Str, style: Style) -> Template fails Refusal {
   proved require not style.is_printf
@@ -130,6 +131,7 @@ fn read_format(specifier: Str) -> Format? {
 
   // A brace would begin a nested placeholder, which takes its width from another argument.
   if specifier.has('{') { return none }
+  if is_number_pattern(specifier) { return none }
 
   var scanner = scan.new(specifier), format = Format {}
   if specifier.chars.get(1) is some(second) and align_of(second) is not none {
@@ -193,6 +195,11 @@ fn read_format(specifier: Str) -> Format? {
   proof specifiers.parses_pieces(pieces)
   prove pieces.meaning().is_of(format, :named)
   if is_valid(format) { format } else { none }
+}
+
+// Other platforms write a price as "0.00". str.format would take that too, and print 12.5 as 1e+01.
+fn is_number_pattern(specifier: Str) -> Bool {
+  specifier.get(0) is some('0' | '#') and specifier.bytes.all(byte => pattern_symbols.has(byte))
 }
 
 fn align_of(symbol: Char) -> Align? { Align.all.first_where(align => align.symbol == symbol) }

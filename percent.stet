@@ -247,7 +247,7 @@ fn made_explicit(format: Format, takes: ArgumentType) -> Format {
   match takes {
     :integer => Format { ..format, notation: :decimal }
     :float if format.precision is not none => Format { ..format, notation: :general }
-    // Here "#" would pad the value with zeros to all 15 digits, which it doesn't in "{0:#}".
+    // Here "#" would pad the value with zeros to all 15 digits, which it doesn't in "{0:#9}".
     :float => Format { ..format, notation: :general, precision: float_digits, is_alternate: false }
     else => Format { ..format, notation: :string }
   }

@@ -92,7 +92,7 @@ test "a slot has to be meant for the declared type" {
     (": :8 :*^8", "text integer integer64 float"),
     (":s :05s", "text"),
     (":.3", "text float"),
-    (":+ :# :05 :*>05 :=5 :, :n", "integer integer64 float"),
+    (":+ :#9 :05 :*>05 :=5 :, :n", "integer integer64 float"),
     (":d :b :o :x :X", "integer integer64"),
     (":c :3c", "integer"),
     (":f :F :e :E :g :G :% :+.3 :.3n", "float"),

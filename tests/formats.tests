@@ -30,7 +30,7 @@ test "a bare width pads text on the right and a number on the left" {
 
 test "an untyped slot of a float keeps its digits" {
   expect alone(`{0:.0f} {0} {0:.3}`, :numbered, :numbered_printf) == "%1$.0f %1$.15g %1$.3g"
-  expect alone(`{0:f} {0:#} {0:#.3}`, :numbered, :numbered_printf) == "%1$f %1$.15g %1$#.3g"
+  expect alone(`{0:f} {0:#9} {0:#.3}`, :numbered, :numbered_printf) == "%1$f %1$9.15g %1$#.3g"
 }
 
 test "a zero flag means a number, and a precision rules out an integer" {
