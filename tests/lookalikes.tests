@@ -56,3 +56,42 @@ test "Python's own formats that resemble a number pattern are kept" {
   text = `{0:05} {1:,} {2:.0%} {3:0.2f} {4:#x}`
   expect alone(text, :numbered, :numbered) == text
 }
+
+test "a percent sign that wasn't doubled doesn't eat the word after it" {
+  expect alone(each("50% discount", "99% des cas"), :sequential, :named) fails Refusal {
+    reason: :bad_placeholder("% d"),
+    locale: none,
+    offset: 2,
+  }
+
+  expect alone("50%% discount", :sequential, :named) == "50% discount"
+}
+
+test "a translation that forgot to double one is left out, though an integer is declared" {
+  translations = [
+    Translation { locale: "en-GB", text: "100% done" },
+    Translation { locale: "de", text: "%d %% erledigt" },
+  ]
+
+  declaration = [Declared { source: :index(0), takes: :integer }]
+  converted = convert_declared("%d%% done", translations, :sequential, :named, declaration)
+  expect converted.message == `{arg0:d}% done`
+  expect converted.translations == [Translation { locale: "de", text: `{arg0:d} % erledigt` }]
+  expect converted.left_out.map(each => (each.position, each.refusal)) == [
+    (0, DeclaredRefusal { reason: :general(:bad_placeholder("% d")), locale: "en-GB", offset: 3 }),
+  ]
+}
+
+test "the space flag is read where it can't be taken for a space before a word" {
+  expect alone("% 5d % .2f", :sequential, :numbered) == `{0: 5d} {1: .2f}`
+  expect alone("%1$ d", :numbered_printf, :numbered) == `{0: d}`
+}
+
+test "the sequential style never writes a slot that would be taken for one" {
+  expect alone(`{0: d}`, :numbered, :numbered_printf) == "%1$ d"
+  expect alone(`{0: d}`, :numbered, :sequential) fails Refusal {
+    reason: :no_equivalent(:sign),
+    locale: none,
+    offset: 0,
+  }
+}
