@@ -82,6 +82,18 @@ test "a translation that forgot to double one is left out, though an integer is 
   ]
 }
 
+// A word may begin with a length modifier, as in "50% less" and "50% higher".
+test "no word loses its first letters to a percent sign, in either printf style" {
+  from = each(Style.sequential, Style.numbered_printf)
+  spaces = each(" ", "  ", "     ")
+  for start in ["", "h", "hh", "l", "ll", "j", "z", "t", "q", "L"] {
+    for letter in "abcdefgikmnoprsuvwxyABCDEFGHIJKMNOPQRSTUVWXYZé".chars {
+      placeholder = "%{spaces}{start}{letter}"
+      expect_unsupported("%%50{placeholder}ess", from, placeholder, 4)
+    }
+  }
+}
+
 test "the space flag is read where it can't be taken for a space before a word" {
   expect alone("% 5d % .2f", :sequential, :numbered) == `{0: 5d} {1: .2f}`
   expect alone("%1$ d", :numbered_printf, :numbered) == `{0: d}`

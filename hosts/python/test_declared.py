@@ -6,7 +6,7 @@ from stet_placeholders import (
     Declared, DeclaredReason, DeclaredRefusal, DeclaredType, Key, Style, Translation,
     convert_declared,
 )
-from test_formatters import VALUES, brace_templates, c_format, values_for
+from test_formatters import PRINTF_STYLES, VALUES, brace_templates, c_format, values_for
 
 # These print wrongly if a slot reads only 32 bits.
 WIDE_VALUES = [2**32 + 7, 2**63 - 1, -(2**63)]
@@ -33,8 +33,8 @@ def c_format_as(printf, value, takes):
 
 class UnderADeclaration(unittest.TestCase):
     def test_brace_formats_print_the_declared_values_the_same_in_printf(self):
-        for takes in DeclaredType:
-            pairs = convert_each(brace_templates(), Style.numbered, Style.sequential, takes)
+        for takes, target in itertools.product(DeclaredType, PRINTF_STYLES):
+            pairs = convert_each(brace_templates(), Style.numbered, target, takes)
             self.assertGreater(len(pairs), 50, takes)
             for braces, printf in pairs:
                 for value in declared_values(printf, takes):

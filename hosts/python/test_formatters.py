@@ -140,14 +140,20 @@ class Formatters(unittest.TestCase):
     def test_printf_formats_print_the_same(self):
         carried = 0
         for printf in printf_templates():
-            numbered, takes = attempt(printf, Style.sequential, Style.numbered_printf)
+            source = printf
+            if re.match("% +[a-zA-Z]", printf):
+                # This could be the start of "% discount", so it's only read with a number.
+                refused = attempt(printf, Style.sequential, Style.numbered_printf)
+                self.assertEqual(refused, (None, "bad_placeholder"), printf)
+                source = "%1$" + printf[1:]
+            numbered, takes = attempt(source, Style.sequential, Style.numbered_printf)
             self.assertEqual(numbered is not None, is_defined_by_c(printf), printf)
             if numbered is None:
                 self.assertEqual(takes, "bad_placeholder", printf)
                 continue
             # The C locale has no thousands separator, so what's printed can't show this flag.
             self.assertEqual("'" in numbered, "'" in printf, printf)
-            braces, reason = attempt(printf, Style.sequential, Style.numbered)
+            braces, reason = attempt(source, Style.sequential, Style.numbered)
             self.assertEqual(braces is not None, can_be_in_braces(printf), printf)
             if braces is None:
                 self.assertEqual(reason, "no_equivalent", printf)
@@ -170,8 +176,8 @@ class Formatters(unittest.TestCase):
 
     def test_brace_formats_print_the_same_in_printf(self):
         carried = 0
-        for braces in brace_templates():
-            printf, takes = attempt(braces, Style.numbered, Style.sequential)
+        for braces, target in itertools.product(brace_templates(), PRINTF_STYLES):
+            printf, takes = attempt(braces, Style.numbered, target)
             if printf is None:
                 continue
             for value in values_for(printf, takes):
@@ -182,7 +188,7 @@ class Formatters(unittest.TestCase):
                     self.assertEqual(float(got), float(expected), (braces, printf))
                 else:
                     self.assertEqual(got, expected, (braces, printf))
-        self.assertGreater(carried, 10_000)
+        self.assertGreater(carried, 20_000)
 
     def test_a_literal_is_carried_over_exactly_when_both_formatters_print_it(self):
         characters = [chr(code) for code in [*range(256), 0x2028, 0xFEFF, 0xFF05, 0x1F600]]
