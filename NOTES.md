@@ -16,6 +16,7 @@ None.
 10. Under a declaration, unless the group is refused whole, every given translation comes back exactly once, either converted or left out with a fault that it really has.
 11. Given the declared values in the declared order, no converted text reads a value that wasn't passed, or at the wrong type or size.
 12. The snake case option never changes literal text or a slot's format.
+13. The package can read again every text that it writes.
 
 ## Other rules
 - The formatters are C's printf and Python's `str.format`.
@@ -26,8 +27,8 @@ None.
 - `%c` and `{0:c}` take an integer, which is a code point. `{0:f}` takes only a float, though Python would also print an integer there.
 - Length modifiers, as in `%lld`, are dropped for braces.
 - An untyped placeholder with a sign, `#`, `0`, `=` or a thousands separator is taken to be for a number, and one with a precision for text or a float. So `{0:>05}` and `{0:*>05}` are for numbers, though Python pads text there too, and they conflict with `{0:s}`.
-- A flag that C ignores or doesn't define for its letter, as in `%05s` or "50% off", is refused. So is a brace format that Python rejects for every value.
-- "50% done" in a printf style is read as printf reads it, with the placeholder `% d`.
+- A flag that C ignores or doesn't define for its letter, as in `%05s` or `%+x`, is refused. So is a brace format that Python rejects for every value.
+- The sequential style's refusal of `% d` goes by what would be written. So `%1$ ld`, `%- d` and `{0: #d}` are refused for it too, and `{0: }` is for an integer, but not for a float, where it becomes `% .15g`.
 
 ### Without a declaration
 - `{1} {0}` is reordered even if every translation has that order, since callers already pass those arguments by position. So it's refused for the sequential style.

@@ -129,6 +129,7 @@ Any text may leave off the last arguments. As a source, either printf style acce
 - A NUL byte, if either style is printf's, since C stops printing there.
 - Syntax that it doesn't read, such as `%*d`, `%p`, `%@`, `{0!r}`, `{0:z.1f}`, `{user.name}`, .NET's `{0,5}` and ICU's plurals.
 - Another platform's number pattern, such as `{0:0.00}` or `{0:#,##0}`, whatever the target. That's any brace format that begins with `0` or `#`, and has only `0`, `#`, `.`, `,` and `%`.
+- A percent sign that wasn't doubled and is followed by spaces and a letter, as in "50% discount". `% 5d`, `% .2f` and `%1$ d` are still read. So that the package can read all that it writes, `{0: d}` and any other slot that would take that form are refused for the sequential style.
 
 ## Where the formatters differ
 

@@ -57,10 +57,11 @@ pub fn read(text: Str, style: Style) -> Template fails Refusal {
         common.printf_parts_come_next(start, next, style)
       }
 
+      is_prose = begins_like_prose(scanner.rest)
       index = read_index(edit scanner)
       spec from_specifier = scanner.rest
 
-      format = read_format(edit scanner)
+      (false, some(format)) = (is_prose, read_format(edit scanner))
         else fail Refusal { reason: :bad_placeholder(scanner.text_since(offset)), offset }
 
       if is_counting == (index is not none) { fail Refusal { reason: :mixed_numbering, offset } }
@@ -80,6 +81,12 @@ pub fn read(text: Str, style: Style) -> Template fails Refusal {
   }
 
   Template { locale: none, slots, ending: literal }
+}
+
+// Whether what follows a percent sign is spaces and then a letter. printf would find "% d" in
+// "50% discount", and print a number in its place.
+fn begins_like_prose(rest: Str) -> Bool {
+  rest.starts_with(" ") and rest.get(rest.skip(0, " ")) is some(byte) and byte.is_letter()
 }
 
 // Reads a number such as "2$", which counts from 1. If there isn't one, nothing is consumed.
@@ -224,6 +231,11 @@ pub fn write(template: Template, style: Style, takes: [ArgumentType]) -> Text fa
     proof writes_what_it_can(slot.format, exact)
     specifier = write_format(made_explicit(slot.format, exact)) catch missing {
       fail template.refusal(at, :no_equivalent(missing))
+    }
+
+    // We couldn't read this back, since no number stands between "%" and the space.
+    if style == :sequential and begins_like_prose(specifier) {
+      fail template.refusal(at, :no_equivalent(:sign))
     }
 
     spec placeholder = ['%'] + number.bytes + specifier.bytes

@@ -127,7 +127,7 @@ test "a 64-bit integer isn't a character, whatever the target" {
 }
 
 test "the declaration may be empty, and locales may repeat" {
-  translations = labeled([("de", "100% frei"), ("de", "100%% frei")])
+  translations = labeled([("de", "100%frei"), ("de", "100%% frei")])
   converted = convert_declared(`Free {now}`, translations, :sequential, :named, [])
   expect converted.message == `Free {{now}}`
   expect converted.arguments.is_empty()
