@@ -110,6 +110,17 @@ test "the declared type replaces the source's length modifier" {
   expect faults_of(converted) == [(1, "fr", 6, :undeclared(:index(2)))]
 }
 
+test "a declared integer keeps its slot's h or hh, between the printf styles" {
+  message = "%02hhx %hd %ld %hd"
+  german = labeled([("de", "%1$d")])
+  declaration = by_index([(0, :integer), (1, :integer), (2, :integer), (3, :integer64)])
+  converted = convert_declared(message, german, :sequential, :numbered_printf, declaration)
+  expect converted.message == "%1$02hhx %2$hd %3$d %4$lld"
+  expect converted.translations == german
+  expect convert_declared(message, german, :sequential, :numbered, declaration).message
+    == `{0:02x} {1:d} {2:d} {3:d}`
+}
+
 test "length modifiers never conflict, even in one text" {
   expect convert_declared("%1$lc U+%1$04lX", [], :sequential, :numbered_printf, by_index([
     (0, :integer),
