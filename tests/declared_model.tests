@@ -83,10 +83,17 @@ fn Setting.check_text(self, source: Source, text: Str) {
 
   expect model.printed(text, @to, passed) == model.meaning(source.pieces, @from, values)
 
-  // No literal has an "l", so any in the text are length modifiers.
+  // No literal has an "l" or an "h", so any in the text are length modifiers.
   long_slots =
     model.indexes_in(source).count(index => @declared.get(index) == DeclaredType.integer64)
   expect text.count("l") == if is_printf(@to) { 2 * long_slots } else { 0 }
+  narrowing = source.pieces.sum(piece => match piece {
+    :slot(index, shape) if @declared.get(index) == DeclaredType.integer =>
+      shape.in_printf.count("h")
+    else => 0
+  })
+
+  expect text.count("h") == if is_printf(@from) and is_printf(@to) { narrowing } else { 0 }
 }
 
 fn Setting.check_refusal(self, source: Source, locale: Text?, refusal: DeclaredRefusal) {

@@ -20,6 +20,8 @@ pub table Shape | in_printf: Str | in_braces: Str {
   signed        | "+d"           | "+"
   hex           | "12x"          | "12x"
   long          | "ld"           | "+05.3"
+  short         | "hd"           | "3d"
+  byte          | "02hhx"        | "02x"
   float         | "f"            | "f"
   money         | "8.2f"         | "8.2f"
   native        | ".3d"          | "^7"  // The other formatter has no equivalent of these.
@@ -203,9 +205,8 @@ fn Case.kinds(self, index: Index) -> List<Kind> {
 }
 
 fn Case.lengths_agree(self, shapes: [Shape]) -> Bool {
-  not (is_printf(@from)
-    and is_printf(@to)
-    and 0 < shapes.count(each => each == :long) < shapes.size)
+  lengths = shapes.map(shape => (shape.in_printf.count("l"), shape.in_printf.count("h")))
+  not (is_printf(@from) and is_printf(@to) and Set.of(lengths).size > 1)
 }
 
 // Returns the position of the first text that makes some argument's shapes disagree.

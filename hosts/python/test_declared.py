@@ -6,10 +6,15 @@ from stet_placeholders import (
     Declared, DeclaredReason, DeclaredRefusal, DeclaredType, Key, Style, Translation,
     convert_declared,
 )
-from test_formatters import PRINTF_STYLES, VALUES, brace_templates, c_format, values_for
+from test_formatters import (
+    PRINTF_STYLES, VALUES, brace_templates, c_format, is_defined_by_c, printf_templates, values_for,
+)
 
 # These print wrongly if a slot reads only 32 bits.
 WIDE_VALUES = [2**32 + 7, 2**63 - 1, -(2**63)]
+
+# These print wrongly if a slot doesn't narrow them to a char or a short.
+NARROWED_VALUES = [0, -1, 127, 128, 256, -129, 32767, 32768, 65536, -32769, 2**31 - 1, -(2**31)]
 
 
 def convert_each(texts, source, target, takes):
@@ -54,10 +59,10 @@ class UnderADeclaration(unittest.TestCase):
                 self.assertEqual(after.format(value), before.format(value), (before, after))
 
     def test_printf_reads_the_declared_size_whatever_the_source_read(self):
-        lengths = ["", "hh", "h", "l", "ll", "q", "j", "z", "t"]
+        lengths = ["", "l", "ll", "q", "j", "z", "t"]
         for takes, letters, lengths in [
             (DeclaredType.integer, "diuoxX", lengths),
-            (DeclaredType.integer64, "diuoxX", lengths),
+            (DeclaredType.integer64, "diuoxX", [*lengths, "h", "hh"]),
             (DeclaredType.integer, "c", ["", "l"]),
             (DeclaredType.text, "s", ["", "l"]),
             (DeclaredType.float, "fFeEgG", ["", "l", "L"]),
@@ -70,6 +75,19 @@ class UnderADeclaration(unittest.TestCase):
                 for value in declared_values(after, takes):
                     expected = format(value, f"<12{letter}")
                     self.assertEqual(c_format_as(after, value, takes), expected, (before, after))
+
+    def test_a_printf_slot_that_reads_an_int_prints_it_as_its_source_did(self):
+        texts = [
+            f"%1${printf[1:-1]}{length}{printf[-1]}"
+            for printf, length in itertools.product(printf_templates(), ["", "h", "hh"])
+            if printf[-1] in "diuoxX" and is_defined_by_c(printf)
+        ]
+        texts += ["%02hhx", "%hd", "%1$hhx %1$hx %1$x", "%1$d %1$hd %1$hhd"]
+        for target in PRINTF_STYLES:
+            pairs = convert_each(texts, Style.numbered_printf, target, DeclaredType.integer)
+            self.assertGreater(len(pairs), 3000, target)
+            for (before, after), value in itertools.product(pairs, NARROWED_VALUES):
+                self.assertEqual(c_format(after, value), c_format(before, value), (before, after))
 
     def test_a_refusal_is_raised_for_the_message_and_returned_for_a_translation(self):
         undeclared = DeclaredReason.undeclared(Key.name_("a"))
