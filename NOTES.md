@@ -17,6 +17,7 @@ None.
 11. Given the declared values in the declared order, no converted text reads a value that wasn't passed, or at the wrong type or size.
 12. The snake case option never changes literal text or a slot's format.
 13. The package can read again every text that it writes.
+14. Between the printf styles, a slot with `h` or `hh` prints a declared integer just as its source did.
 
 ## Other rules
 - The formatters are C's printf and Python's `str.format`.
@@ -42,7 +43,7 @@ None.
 ### Under a declaration
 - Slots are numbered by the declared order, and reordering and skipping are judged against it.
 - A slot is a fault in its text if its argument isn't declared, or if it isn't meant for the declared type. A 64-bit integer suits any slot that an integer does, except a character's, whatever the target.
-- For printf, the declared type sets the length modifier: `ll` for a 64-bit integer, and otherwise none, except that `%lc` keeps its `l`. So `%ls` becomes `%s`, `%Lf` becomes `%f`, and `%hhx` becomes `%x`, which no longer narrows its value.
+- For printf, the declared type sets the length modifier: `ll` for a 64-bit integer, and otherwise none, except that `%lc` keeps its `l`, and an integer's slot its `h` or `hh`. So `%ls` becomes `%s` and `%Lf` becomes `%f`, and `%hhx` becomes `%llx` for a 64-bit integer, which doesn't narrow its value.
 - A declaration is at fault if it has a key twice, or one that the source style can't have. A preferred name may be for an unused argument, but not for an undeclared one.
 - A group with several faults is refused for one in the declaration first, then in the preferred names, and then in the message.
 - The reasons and types that only a declaration has aren't cases of `Reason` or `ArgumentType`, since callers of `convert` may match on all of those.

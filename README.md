@@ -65,7 +65,7 @@ left out translation fr, at byte 22: argument dossier isn't declared
 
 - **The list** is exactly the declared arguments, in that order, even those that no text uses. Slots are numbered by it, and reordering and skipping are judged against it. Keys and names are as under Arguments, and preferred names go after the declaration.
 - **Types** are `:text`, `:integer`, `:integer64` and `:float`. An untyped slot takes the declared one. A 64-bit integer suits any integer's slot but a character's.
-- **For printf,** pass a `char *`, an `int`, a `long long` or a `double`. The source's length modifier is replaced, by `ll` for `:integer64` and otherwise by none, except that `%lc` keeps its `l`.
+- **For printf,** pass a `char *`, an `int`, a `long long` or a `double`. The source's length modifier is replaced, by `ll` for `:integer64` and otherwise by none, except that `%lc` keeps its `l`, and a slot for an `:integer` keeps its own `h` or `hh`, as in `%02hhx`.
 - **A bad translation is left out, so look at `left_out`.** Each entry has the translation's `position`, counted from 0, and a `refusal` with its `reason`, `locale` and `offset`. The reason is `:undeclared`, `:wrong_type`, or `:general` around one of `convert`'s.
 - **The call fails** with a `DeclaredRefusal` only for a fault in the message, the preferred names or the declaration. A declaration can't have a key twice (`:declared_twice`), or one that the source style can't have (`:bad_key`).
 

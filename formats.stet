@@ -102,9 +102,11 @@ pub fn Format.suits(self, takes: DeclaredType) -> Bool {
 }
 
 // Returns this format with the length modifier that makes C read the declared type. "%lc" reads a
-// value of an int's size, and without its "l" could only print ASCII.
+// value of an int's size, and without its "l" could only print ASCII. "%hx" and "%hhx" read an int
+// too, and then narrow it.
 pub fn Format.sized_for(self, takes: DeclaredType) -> Format {
   if takes == :integer64 { return Format { ..self, length: "ll" } }
+  if takes == :integer and @length is "h" | "hh" { return self }
   Format { ..self, length: if @notation == :character and @length == "l" { "l" } else { "" } }
 }
 

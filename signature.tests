@@ -110,9 +110,11 @@ test "a slot has to be meant for the declared type" {
   }
 }
 
-test "the declared type sets the length modifier" {
+test "the declared type sets the length modifier, unless the slot's own also reads that type" {
   (slots, takes, length) = each(
-    ("%d %hhx %hu %ld %lli %qo %jd %zu %tX %c", DeclaredType.integer, ""),
+    ("%d %ld %lli %qo %jd %zu %tX %c", DeclaredType.integer, ""),
+    ("%hd %hu", DeclaredType.integer, "h"),
+    ("%hhd %hhx", DeclaredType.integer, "hh"),
     ("%d %hhx %hu %ld %lli %qo %jd %zu %tX", DeclaredType.integer64, "ll"),
     ("%lc", DeclaredType.integer, "l"),
     ("%s %ls", DeclaredType.text, ""),

@@ -101,7 +101,7 @@ test "an untyped slot takes its declared type" {
 }
 
 test "the declared type replaces the source's length modifier" {
-  translations = labeled([("de", "%d von %hd"), ("fr", "%d %c %s")])
+  translations = labeled([("de", "%hd von %ld"), ("fr", "%d %c %s")])
   declaration = by_index([(0, :integer64), (1, :integer)])
   converted =
     convert_declared("%zu of %lc", translations, :sequential, :numbered_printf, declaration)
