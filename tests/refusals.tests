@@ -1,4 +1,4 @@
-import placeholders { Key, Style, Translation, convert }
+import placeholders { Declared, Key, Style, Translation, convert, convert_declared }
 
 fn sentence(
   message: Str,
@@ -45,4 +45,15 @@ test "a fault in the names is told with no place" {
     == `"a b" can't be the name of an argument`
   expect sentence("%s %s", "", :sequential, :named, [(:index(0), "arg1")])
     == `two arguments would be named "arg1"`
+}
+
+test "an argument's number is said to count from 0, since printf's own count from 1" {
+  expect sentence("%1$s %2$s %2$d", "", :numbered_printf, :numbered)
+    == "the message, at byte 10: argument 1 (counting from 0) is an integer here, but text earlier"
+
+  german = [Translation { locale: "de", text: "%1$s %2$s" }]
+  declaration = [Declared { source: :index(0), takes: :text }]
+  converted = convert_declared("%1$s", german, :numbered_printf, :numbered, declaration)
+  expect converted.left_out.map(each => "{each.refusal}")
+    == ["translation de, at byte 5: argument 1 (counting from 0) isn't declared"]
 }
