@@ -1,4 +1,7 @@
-import placeholders { Declared, Key, Style, Translation, convert, convert_declared }
+import placeholders {
+  Declared, DeclaredReason, DeclaredRefusal, Key, Refusal, Style, Translation, convert,
+  convert_declared,
+}
 
 fn sentence(
   message: Str,
@@ -56,4 +59,40 @@ test "an argument's number is said to count from 0, since printf's own count fro
   converted = convert_declared("%1$s", german, :numbered_printf, :numbered, declaration)
   expect converted.left_out.map(each => "{each.refusal}")
     == ["translation de, at byte 5: argument 1 (counting from 0) isn't declared"]
+}
+
+// The argument that a reason blames. There's no `else`, so a new reason has to be sorted here.
+fn blamed(reason: DeclaredReason) -> Key? {
+  match reason {
+    :declared_twice(key) | :undeclared(key) | :wrong_type(key, _) => key
+    :general(:unknown_argument(key) | :type_conflict(key, _, _) | :length_conflict(key)) => key
+    :bad_key(_) => none  // No argument can have this key.
+    :general(:stray_brace | :bad_placeholder(_) | :nul_byte | :mixed_numbering) => none
+    :general(:reordered | :repeated | :skipped | :no_equivalent(_)) => none
+    :general(:bad_name(_) | :duplicate_name(_)) => none
+  }
+}
+
+test "so is the number in any refusal, and nothing else is" (refusal: DeclaredRefusal) {
+  DeclaredRefusal { reason, locale, offset } = refusal
+  var sentences: List<Text> = ["{refusal}"]
+  if reason is :general(general) {
+    sentences.push("{Refusal { reason: general, locale, offset }}")
+  }
+
+  // The generator borrows strings from this file, so a name or a locale may have these words.
+  if "{reason} {locale else ""}".contains("counting") { return }
+  for said in sentences {
+    if blamed(reason) is some(:index(index)) {
+      expect said.contains("argument {index} (counting from 0)") and said.count("counting") == 1
+    } else {
+      expect not said.contains("counting")
+    }
+  }
+}
+
+test "a key prints plainly, and so does a name that looks like a number" {
+  expect "{Key.index(1)}" == "1"
+  expect sentence("%s", "", :sequential, :named, [(:name("1"), "a")])
+    == "a name is preferred for argument 1, which no text uses"
 }
