@@ -1,7 +1,7 @@
 # Notes
 
 ## Open questions about the spec
-None.
+- Should "the source style can't have an argument numbered 0" also say "(counting from 0)"? The ticket asks for that where a sentence says "argument" and then a number. This one has a word between them, and is about a named source, where no number is right. So it stays as it was.
 
 ## Rules that must always hold
 1. Each value prints in the slot where it printed before, in the message and in every translation.

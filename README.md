@@ -120,7 +120,7 @@ Any text may leave off the last arguments. As a source, either printf style acce
 
 ## Refusals
 
-`convert` converts the whole group or fails with a `Refusal`, which has a `reason`, the translation's `locale` and a byte `offset`, and prints as a sentence. refusal.stet lists the reasons. Besides a bad order, it refuses:
+`convert` converts the whole group or fails with a `Refusal`, which has a `reason`, the translation's `locale` and a byte `offset`, and prints as a sentence. That gives a numbered argument by its key, so the one in `%2$s` is "argument 1 (counting from 0)". refusal.stet lists the reasons. Besides a bad order, it refuses:
 
 - Texts that disagree about a type, such as `%d` and `%s`.
 - A preferred name that's invalid, is used twice, or is for no argument.

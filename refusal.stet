@@ -60,6 +60,14 @@ fn with_place(fault: Str, locale: Text?, offset: Size?) -> Text {
   "{source}, at byte {byte}: {fault}"
 }
 
+// "%2$s" takes argument 1, so a bare number would seem to blame "%1$s".
+fn argument(key: Key) -> Text {
+  match key {
+    :index(index) => "argument {index} (counting from 0)"
+    :name(name) => "argument {name}"
+  }
+}
+
 fn describe(reason: Reason) -> Text {
   match reason {
     :stray_brace => "a literal brace has to be doubled"
@@ -69,27 +77,27 @@ fn describe(reason: Reason) -> Text {
     :reordered => "the sequential style can't reorder arguments"
     :repeated => "the sequential style can't repeat an argument"
     :skipped => "a printf style can't skip an earlier argument"
-    :unknown_argument(key) => "a name is preferred for argument {key}, which no text uses"
+    :unknown_argument(key) => "a name is preferred for {argument(key)}, which no text uses"
     :bad_name(name) => "\"{name}\" can't be the name of an argument"
     :duplicate_name(name) => "two arguments would be named \"{name}\""
     :type_conflict(key, earlier, here) => {
-      "argument {key} is {here.description} here, but {earlier.description} earlier"
+      "{argument(key)} is {here.description} here, but {earlier.description} earlier"
     }
-    :length_conflict(key) => "argument {key} has a different C type earlier"
+    :length_conflict(key) => "{argument(key)} has a different C type earlier"
     :no_equivalent(feature) => "the target style has no equivalent of {feature.description}"
   }
 }
 
 fn describe_declared(reason: DeclaredReason) -> Text {
   match reason {
-    :declared_twice(key) => "argument {key} is declared twice"
+    :declared_twice(key) => "{argument(key)} is declared twice"
     :bad_key(:index(index)) => "the source style can't have an argument numbered {index}"
     :bad_key(:name(name)) => "the source style can't have an argument named \"{name}\""
-    :undeclared(key) => "argument {key} isn't declared"
+    :undeclared(key) => "{argument(key)} isn't declared"
     :wrong_type(key, takes) =>
-      "argument {key} is {takes.description}, which this slot isn't meant for"
+      "{argument(key)} is {takes.description}, which this slot isn't meant for"
     :general(:unknown_argument(key)) => {
-      "a name is preferred for argument {key}, which isn't declared"
+      "a name is preferred for {argument(key)}, which isn't declared"
     }
     :general(other) => describe(other)
   }

@@ -56,7 +56,8 @@ test "the named style has only valid names, and the others only numbers" {
 }
 
 test "a fault in the declaration or the names is told with its key and no place" {
-  expect sentence([:index(1), :index(1)], :numbered) == "argument 1 is declared twice"
+  expect sentence([:index(1), :index(1)], :numbered)
+    == "argument 1 (counting from 0) is declared twice"
   expect sentence([:index(0)], :named) == "the source style can't have an argument numbered 0"
   expect sentence([:name("x y")], :named) == `the source style can't have an argument named "x y"`
   expect sentence([:name("a")], :named, [(:name("b"), "c")])

@@ -34,7 +34,7 @@ test "a fault in a text is told with that text and the byte where it is" {
   expect sentence(`{a:d}`, `x {a:f}`, :named, :named)
     == "translation de, at byte 2: argument a is a float here, but an integer earlier"
   expect sentence("%s %d", "%s %ld", :sequential, :sequential)
-    == "translation de, at byte 3: argument 1 has a different C type earlier"
+    == "translation de, at byte 3: argument 1 (counting from 0) has a different C type earlier"
   expect sentence(`{0} {1}`, `{0} {1:^9}`, :numbered, :sequential)
     == "translation de, at byte 4: the target style has no equivalent of this fill or alignment"
   expect sentence("%s %d", "%s %.2d", :sequential, :named)
@@ -43,7 +43,7 @@ test "a fault in a text is told with that text and the byte where it is" {
 
 test "a fault in the names is told with no place" {
   expect sentence("%s", "", :sequential, :named, [(:index(1), "a")])
-    == "a name is preferred for argument 1, which no text uses"
+    == "a name is preferred for argument 1 (counting from 0), which no text uses"
   expect sentence("%s", "", :sequential, :named, [(:index(0), "a b")])
     == `"a b" can't be the name of an argument`
   expect sentence("%s %s", "", :sequential, :named, [(:index(0), "arg1")])
