@@ -90,3 +90,23 @@ test "a preferred name can settle a clash, or cause one" {
     ..,
   }
 }
+
+test "a clash of two arguments' own names is told where the later one first appears" {
+  translations = german(`Hallo {userName}`)
+    + [Translation { locale: "fr", text: `Salut {UserName}, {UserName}` }]
+  expect convert(`Hi {userName}`, translations, :named, :named, snake_case: true) fails Refusal(why)
+    and "{why}" == `translation fr, at byte 6: two arguments would be named "user_name"`
+  expect in_snake_case(`{userName} {user_name}`) fails Refusal {
+    reason: :duplicate_name("user_name"),
+    locale: none,
+    offset: 11,
+  }
+}
+
+test "a clash with a preferred name has no place" {
+  expect in_snake_case(`{a} {b}`, [(:name("a"), "b")]) fails Refusal {
+    reason: :duplicate_name("b"),
+    locale: none,
+    offset: none,
+  }
+}
