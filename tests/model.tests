@@ -218,6 +218,27 @@ fn Case.find_conflict(self, agree: fn([Shape]) -> Bool) -> Int? {
   none
 }
 
+// Returns the first argument that would get an earlier one's name, after that earlier one.
+fn Case.find_clash(self) -> (Index, Index)? {
+  order = @order()
+  for at, later in order {
+    earlier = order[..at].first_where(index => @name(index) == @name(later)) else continue
+    return (earlier, later)
+  }
+
+  none
+}
+
+// Returns the position of the text that has an argument's first slot, and the slot's byte offset.
+fn Case.first_slot(self, index: Index) -> (Int, Size) {
+  for position, source in @texts {
+    at = source.pieces.find_where(piece => piece is :slot(used, _) and used == index) else continue
+    return (position, source_text(Source { ..source, pieces: source.pieces[..at] }, @from).size)
+  }
+
+  panic("every argument has a slot")
+}
+
 type Fault = unknown_argument | bad_name | duplicate_name | types | lengths | disorder | format
 
 fn fault_of(reason: Reason) -> Fault? {
@@ -241,7 +262,12 @@ fn Case.first_fault(self) -> (Fault, Int?)? {
     if name == :bad { return (:bad_name, none) }
   }
 
-  if Set.of(order.map(index => @name(index))).size < order.size { return (:duplicate_name, none) }
+  // A fault that no preferred name has a part in can only be found in the texts.
+  if @find_clash() is some((earlier, later)) {
+    if @preferred.has(earlier) or @preferred.has(later) { return (:duplicate_name, none) }
+    return (:duplicate_name, @first_slot(later).0)
+  }
+
   if @find_conflict(shapes => not @kinds_for(shapes).is_empty()) is some(at) { return (:types, at) }
   if @find_conflict(shapes => @lengths_agree(shapes)) is some(at) { return (:lengths, at) }
   if @texts.find_where(source => not @can_reach(source)) is some(at) { return (:disorder, at) }
@@ -264,6 +290,10 @@ fn Case.check(self) {
     expect @convert() fails Refusal { reason, locale, offset }
       and fault_of(reason) == fault
       and offset.map(_ => locale else "0") == text.map(at => "{at}")
+
+    if text is not none and @find_clash() is some((_, later)) {
+      expect @convert() fails Refusal { offset: byte, .. } and byte == @first_slot(later).1
+    }
 
     return
   }
@@ -394,6 +424,20 @@ test "so does every choice of names for two arguments and one that's unused" {
         if unused is some(name) { preferred[2] = name }
         Case { texts, from, to, preferred, snake_case }.check()
       }
+    }
+  }
+}
+
+test "so does every pair of texts whose own names may clash, with a preferred name or none" {
+  to = each(Style.all)
+  choice: (Index, Name)? = each(none, (0, :own), (0, :user), (1, :own), (3, :own), (3, :user))
+  var preferred = Map<Index, Name>()
+  if choice is some((index, name)) { preferred[index] = name }
+  pieces: List<Piece> = [:slot(0, :plain), :slot(1, :plain), :slot(3, :plain), :accent]
+  for message in every_text(pieces, 2) {
+    for translation in every_text(pieces, 3) {
+      texts = [Source { pieces: message }, Source { pieces: translation }]
+      Case { texts, from: :named, to, preferred, snake_case: true }.check()
     }
   }
 }
