@@ -51,4 +51,5 @@
 ### With snake case names
 - Only an argument's own name is respelled. Preferred and default names aren't, keys keep the source's spelling everywhere, and offsets count bytes in the given text.
 - Arguments are never merged (rule 2). If two would get one name, as in "{userName} {user_name}", the whole group is refused with `:duplicate_name` and the new spelling. That holds whatever the target style is, and even if one is only in a translation, or is declared and unused. A preferred name for either settles it.
+- Of several clashes, the one that's told is at the first argument in the list whose name is taken. If a preferred name has a part in that one, the refusal has no place, even if another clash would have one.
 - Under a declaration, a slot has to spell its key as it's declared. So with `userName` declared, a translation that has "{user_name}" is left out.

@@ -96,7 +96,7 @@ file-count is now file_count
 - **The spelling.** Each `-` becomes `_`. Each capital from A to Z becomes its small letter, with a `_` before it if it followed one of a to z or 0 to 9. Everything else stays, including all that's outside ASCII. So `userID` becomes `user_id`, and `HTMLBody` becomes `htmlbody`.
 - **Only an argument's own name is respelled,** both in the texts and in the list, whatever the target style. A preferred name is used just as you give it, and `arg0` stays `arg0`.
 - **Keys keep the source's spelling,** so write `:name("userName")` in preferred names and in a declaration, and expect it in `source` and in refusals.
-- **Two arguments can't get one name.** `{userName} {user_name}` is refused with `:duplicate_name("user_name")`, until you prefer another name for one of them.
+- **Two arguments can't get one name.** `{userName} {user_name}` is refused with `:duplicate_name("user_name")`, until you prefer another name for one of them. Without a declaration, and if neither has a preferred name, the refusal has the locale and offset of the first slot of the one that appears later. Other clashes have no place.
 
 ## Styles
 
@@ -183,7 +183,7 @@ All of those hold with `snake_case` on or off. So it never changes literal text,
 
 The proofs have two limits:
 
-- **They don't rule out a panic.** They say what's true when a call returns or refuses. Four internal lookups of an argument are checked on every call, and would panic if they failed. No other index or sum in this package can fail.
+- **They don't rule out a panic.** They say what's true when a call returns or refuses. Six internal lookups of an argument are checked on every call, and would panic if they failed. No other index or sum in this package can fail.
 - **They rest on our own description of the formatters,** and it's only tested that the real ones match it. outline.stet and specifiers.stet say how a text divides into literals and slots. formats.stet says which formats a target can say, and errs toward refusing, as with `%+.3d` for braces.
 
 These are only tested:

@@ -2,8 +2,9 @@
 part group_rules, proofs/group
 
 import ./formats { Length }
-import ./names
+import ./names { NameFault }
 import ./order
+import ./refusal { Refusal }
 import ./template { Key, Slot, Style, Template }
 import ./types { ArgumentType, Value }
 
@@ -50,7 +51,7 @@ pub fn retarget(
   claim succeeds == can_retarget(templates, list_keys(templates).keys(), to, preferred, snake_case)
 
   keys = list_keys(templates)
-  chosen = names.choose(keys, preferred, snake_case)
+  chosen = names.choose(keys, preferred, snake_case) catch fault { fail located(fault, templates) }
   agreed = reconcile_types(templates)
   if to.is_printf { check_lengths(templates) }
 
@@ -110,6 +111,18 @@ fn rank(key: Key) -> Int {
     :index(index) => index
     :name(_) => 0
   }
+}
+
+// A name in snake case may be in none of the texts, so a clash has to say where to look.
+fn located(fault: NameFault, templates: [Template]) -> Refusal {
+  key = fault.later else return Refusal { reason: fault.reason }
+  for template in templates {
+    if template.slots.find_where(slot => slot.key == key) is some(at) {
+      return template.refusal(at, fault.reason)
+    }
+  }
+
+  panic("every listed key has a slot")
 }
 
 fn reconcile_types(templates: [Template]) -> Map<Key, ArgumentType> {

@@ -2,7 +2,7 @@
 part proofs/names
 
 import unicode
-import ./refusal { Refusal }
+import ./refusal { Reason }
 import ./template { Key }
 
 // A name can't begin with a digit, since it could be taken for a number.
@@ -28,9 +28,13 @@ fn is_name_char(char: Char) -> Bool {
     or unicode.category(char) is :decimal_number | :nonspacing_mark | :spacing_mark
 }
 
+// If two arguments' own names clash, `later` is the second of them. It's none if a preferred name
+// has a part in the fault.
+pub data NameFault { reason: Reason, later: Key? = none }
+
 // Returns a name for each key, in the same order.
 pub fn choose(keys: Set<Key>, preferred: Map<Key, Text>, snake_case: Bool) -> Set<Text>
-    fails Refusal {
+    fails NameFault {
   claim succeeds == can_name(keys.keys(), preferred, snake_case)
   claim if succeeds { result.size == keys.size }
   claim if succeeds {
@@ -45,8 +49,8 @@ pub fn choose(keys: Set<Key>, preferred: Map<Key, Text>, snake_case: Bool) -> Se
     }
 
     // This is often a count from 1, which would also put the other names on the wrong arguments.
-    if not keys.has(key) { fail Refusal { reason: :unknown_argument(key) } }
-    if not is_name(name) { fail Refusal { reason: :bad_name(name) } }
+    if not keys.has(key) { fail NameFault { reason: :unknown_argument(key) } }
+    if not is_name(name) { fail NameFault { reason: :bad_name(name) } }
   }
 
   var chosen = Set<Text>()
@@ -57,7 +61,11 @@ pub fn choose(keys: Set<Key>, preferred: Map<Key, Text>, snake_case: Bool) -> Se
 
     key = keys.key_at(at)
     name = preferred.get(key) else default_name(key, snake_case)
-    if not chosen.add(name) { fail Refusal { reason: :duplicate_name(name) } }
+    if not chosen.add(name) {
+      earlier = keys.key_at(chosen.position(name) else panic("the name was chosen"))
+      later: Key? = if preferred.has(earlier) or preferred.has(key) { none } else { key }
+      fail NameFault { reason: :duplicate_name(name), later }
+    }
   }
 
   chosen

@@ -27,7 +27,7 @@ pub table Feature | description: Str {
 }
 
 // The locale is that of the translation at fault, and the offset counts bytes in its text. A fault
-// in the message itself has no locale, and one in the names has neither.
+// in the message itself has no locale, and one in the preferred names has neither.
 pub data Refusal { reason: Reason, locale: Text? = none, offset: Size? = none }
 
 // These aren't more cases of Reason, since a caller's match on all of those would stop compiling.

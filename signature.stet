@@ -47,7 +47,7 @@ pub fn of(
 
   keys = list_keys(declaration, from)
   chosen = names.choose(keys, preferred, snake_case) catch fault {
-    fail refusal.under_declaration(fault)
+    fail DeclaredRefusal { reason: :general(fault.reason) }
   }
 
   arguments = List.filled_by(declaration.size, at => {

@@ -41,7 +41,7 @@ test "a fault in a text is told with that text and the byte where it is" {
     == "translation de, at byte 3: the target style has no equivalent of this precision on an integer"
 }
 
-test "a fault in the names is told with no place" {
+test "a fault in the preferred names is told with no place" {
   expect sentence("%s", "", :sequential, :named, [(:index(1), "a")])
     == "a name is preferred for argument 1 (counting from 0), which no text uses"
   expect sentence("%s", "", :sequential, :named, [(:index(0), "a b")])

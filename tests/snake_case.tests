@@ -1,4 +1,4 @@
-import placeholders { Converted, Key, Refusal, Style, Translation, convert }
+import placeholders { Converted, Key, Reason, Refusal, Style, Translation, convert }
 import ./helpers { texts_of }
 
 fn in_snake_case(message: Str, take names: List<(Key, Text)> = []) -> Text {
@@ -73,12 +73,15 @@ test "a refusal has the source's key and offset" {
 
 test "two arguments that would get one spelling are refused, and never merged" {
   other = each(`{user_name}`, `{user-name}`, `{UserName}`)
-  (message, translations) = each((`{userName}` + other, german("")), ("\{userName}", german(other)))
-  expect convert(message, translations, :named, each(Style.all), snake_case: true) fails Refusal {
-    reason: :duplicate_name("user_name"),
-    locale: none,
-    offset: none,
-  }
+  reason = Reason.duplicate_name("user_name")
+  (message, translations, expected) = each(
+    (`{userName}` + other, german(""), Refusal { reason, offset: 10 }),
+    ("\{userName}", german(other), Refusal { reason, locale: "de", offset: 0 }),
+  )
+
+  to = each(Style.all)
+  expect convert(message, translations, :named, to, snake_case: true) fails Refusal(refusal)
+    and refusal == expected
 }
 
 test "a preferred name can settle a clash, or cause one" {
