@@ -75,13 +75,15 @@ pub spec fn is_sized(before: Template, after: Template, arguments: [DeclaredArgu
         and every argument in arguments {
           argument.source != slot.key
             or (slot.format.is_meant_for_declared(argument.takes)
-              and has_length_for(slot.format, argument.takes))
+              and has_length_for(slot.format, argument.takes, before.slots[at].format.length))
         }
     }
 }
 
-pub spec fn has_length_for(format: Format, takes: DeclaredType) -> Bool {
+// `own` is the length modifier that the slot had in its source.
+pub spec fn has_length_for(format: Format, takes: DeclaredType, own: Str) -> Bool {
   if takes == :integer64 { return format.length == "ll" }
+  if takes == :integer and own is "h" | "hh" { return format.length == own }
   format.length == "" or (format.length == "l" and format.notation == :character)
 }
 

@@ -166,10 +166,12 @@ pub spec fn can_print(placeholder: [u8], style: Style, takes: ArgumentType) -> B
   }
 }
 
-// Whether a printf placeholder reads a value of the size that C passes for a declared type.
+// Whether a printf placeholder reads a value of the size that C passes for a declared type. It
+// passes a short or a char as an int, so that's what "h" and "hh" read.
 pub spec fn reads_size_of(placeholder: [u8], takes: DeclaredType) -> Bool {
   letter = of(placeholder, :sequential).letter
   if takes == :integer64 { return has_length(placeholder, "ll") and letter != "c" }
+  if has_length(placeholder, "h") or has_length(placeholder, "hh") { return takes == :integer }
   has_length(placeholder, "") or (has_length(placeholder, "l") and letter == "c")
 }
 
