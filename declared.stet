@@ -104,6 +104,7 @@ fn convert_text(text: Str, locale: Text?, from: Style, to: Style, passed: Signat
     succeeds
       == (signature.can_retarget(source, passed.arguments, to)
         and source.can_be_in(to)
+        and not (to == :sequential and signature.looks_like_prose(source, passed.arguments))
         and not ((from.is_printf or to.is_printf) and text.has('\0')))
   } else {
     fails

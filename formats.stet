@@ -198,6 +198,17 @@ pub spec fn Format.can_be_in_printf(self) -> Bool {
     and (@width == 0 or @pads_like_printf())
 }
 
+// Whether printf's slot would have only the space flag before its letters, as in "% d". There an
+// integer loses its "#", and an untyped float gains a precision.
+pub spec fn Format.looks_like_prose(self, is_for_integer: Bool) -> Bool {
+  opaque
+  @sign == :space
+    and @width == 0
+    and @precision is none
+    and @grouping is none
+    and (is_for_integer or not (@notation == :plain or @is_alternate or @has_octal_zero))
+}
+
 // printf puts spaces on one side, or zeros between a number's sign and its digits.
 spec fn Format.pads_like_printf(self) -> Bool {
   if @fill == ' ' or (@fill is none and not @has_zero_flag) {

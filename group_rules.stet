@@ -133,6 +133,16 @@ pub spec fn can_retarget(
     and every template in templates { can_reach(template, keys, to) }
 }
 
+// Whether a slot would look like prose in the sequential style. Its sign rules out text, so its
+// argument is an integer if it can be.
+pub spec fn looks_like_prose(templates: [Template]) -> Bool {
+  any template in templates {
+    any slot in template.slots {
+      slot.format.looks_like_prose(suits(:an_integer, slot.key, templates))
+    }
+  }
+}
+
 spec fn types_agree(templates: [Template]) -> Bool {
   opaque
   every template in templates {

@@ -215,13 +215,20 @@ fn allows_length(notation: Notation, length: Str) -> Bool {
 pub fn write(template: Template, style: Style, takes: [ArgumentType]) -> Text fails Refusal {
   proved require style.is_printf and template.is_safe_to_write()
   claim if succeeds { outline.is_written_as(template, takes, style, result) }
-  claim if template.suits(takes) { succeeds == template.can_be_in(style) }
+  claim if template.suits(takes) {
+    succeeds
+      == (template.can_be_in(style)
+        and not (style == :sequential and template.looks_like_prose(takes)))
+  }
 
   var text = ""
   spec var written = outline.empty()
   for at, slot in template.slots {
     invariant outline.of(text, style) == written and written.ending == []
     invariant outline.are_written_as(template.slots[..at], takes, style, written.placeholders)
+    invariant if template.suits(takes) and style == :sequential {
+      every done in template.slots[..at] { not done.looks_like_prose(takes) }
+    }
 
     :index(index) = slot.key else panic("a printf style has no names")
     number = if style == :sequential { "" } else { "{index + 1}$" }
@@ -275,6 +282,9 @@ fn write_format(format: Format) -> Text fails Feature {
   }
 
   claim if succeeds { specifiers.has_length(result, format.length) }
+  claim if succeeds and format.has_safe_length() {
+    begins_like_prose(result) == format.looks_like_prose(format.notation.takes == :integer)
+  }
 
   letter = format.notation.in_printf else fail Feature.notation
   var flags = ""

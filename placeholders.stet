@@ -77,6 +77,7 @@ export fn convert(
     succeeds
       == (group.can_retarget(parsed, group.list_keys(parsed).keys(), to, names, snake_case)
         and every each in parsed { each.can_be_in(to) }
+        and not (to == :sequential and group.looks_like_prose(parsed))
         and not ((from.is_printf or to.is_printf) and has_nul(message, translations)))
   }
 
@@ -160,7 +161,11 @@ fn write_all(converted: Group, style: Style) -> List<Text> fails Refusal {
 
   claim if not style.is_printf
       or every each in converted.templates { each.suits(types_for(style, converted.arguments)) } {
-    succeeds == every each in converted.templates { each.can_be_in(style) }
+    succeeds == every each in converted.templates {
+      each.can_be_in(style)
+        and not (style == :sequential
+          and each.looks_like_prose(types_for(style, converted.arguments)))
+    }
   }
 
   takes = converted.arguments.map(argument => argument.takes)

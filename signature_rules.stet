@@ -62,6 +62,15 @@ pub spec fn can_retarget(source: Template, arguments: [DeclaredArgument], to: St
     and group.can_reach(source, keys_of(arguments), to)
 }
 
+// Whether a slot would look like prose in the sequential style.
+pub spec fn looks_like_prose(source: Template, arguments: [DeclaredArgument]) -> Bool {
+  any slot in source.slots {
+    any argument in arguments {
+      argument.source == slot.key and slot.format.looks_like_prose(argument.takes.kind == :integer)
+    }
+  }
+}
+
 // Whether two templates differ only in their length modifiers, which are for the declared types.
 pub spec fn is_sized(before: Template, after: Template, arguments: [DeclaredArgument]) -> Bool {
   after.locale == before.locale

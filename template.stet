@@ -55,6 +55,15 @@ pub spec fn Template.can_be_in(self, style: Style) -> Bool {
   }
 }
 
+// Whether a slot would look like prose in the sequential style, with arguments of these types.
+pub spec fn Template.looks_like_prose(self, takes: [ArgumentType]) -> Bool {
+  any slot in @slots { slot.looks_like_prose(takes) }
+}
+
+pub spec fn Slot.looks_like_prose(self, takes: [ArgumentType]) -> Bool {
+  @format.looks_like_prose(@key is :index(index) and takes.get(index) is some(:integer))
+}
+
 // Whether each slot's key is the index of an exact type that the slot can print.
 pub spec fn Template.suits(self, takes: [ArgumentType]) -> Bool {
   every slot in @slots {

@@ -28,10 +28,16 @@ proof fn number_keeps_length(label: [u8], specifier: [u8], length: [u8]) {
 }
 
 proof fn writes_what_it_can(format: Format, takes: ArgumentType) {
+  spec explicit = made_explicit(format, takes)
+
   claim if format.has_safe_fill()
       and takes is :text | :integer | :float
       and types.fits(takes, format.takes()) {
-    made_explicit(format, takes).can_be_in_printf() == format.can_be_in_printf()
+    explicit.can_be_in_printf() == format.can_be_in_printf()
+      and if format.can_be_in_printf() {
+        explicit.looks_like_prose(explicit.notation.takes == :integer)
+          == format.looks_like_prose(takes == :integer)
+      }
   }
 }
 
