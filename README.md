@@ -177,7 +177,7 @@ These are proved of `convert_declared`:
   - A NUL byte, if either style is printf's.
   - An order or a format that the target can't say.
 - **Refusals.** The whole group is refused exactly when the message doesn't convert, the declaration or a preferred name has a fault, or two arguments would get one name.
-- **Sizes.** For a printf target, a 64-bit integer's slot has `ll` and isn't `%c`. Any other slot has no length modifier, or is `%lc`.
+- **Sizes.** For a printf target, a 64-bit integer's slot has `ll` and isn't `%c`. An `:integer`'s slot has `h` just when its source did, and likewise `hh`. No other slot has a length modifier, except `%lc`.
 
 All of those hold with `snake_case` on or off. So it never changes literal text, or a slot's width, precision or letter.
 
@@ -190,7 +190,7 @@ These are only tested:
 
 - That printf or `str.format` accepts each converted text, and that this package can read it again. If the package does read it, it's proved to find the same literals and arguments (proved.stet).
 - That fill, alignment, signs, `#`, `0` and thousands separators are read and carried over correctly. So a slot's width is proved, but not which side is padded, or with what. The rules about types, faults and refusals trust what was read.
-- That length modifiers are read correctly, and which of them mean the same C type.
+- That length modifiers besides `h` and `hh` are read correctly, and which of them mean the same C type.
 - That `convert` keeps a length modifier, and that under a declaration `%lc` keeps its `l` and `%c` gains none.
 - Which texts can be read besides the simple ones. That includes accepting flags, `%lld`, `%i`, `%u`, `%.2x`, `{0:b}`, `{0:n}` and `{0:%}`, and refusing a format that its formatter rejects, or a text that mixes `%s` with `%1$s`.
 - Which names are valid. It's proved only that a name isn't empty and has no brace or colon.

@@ -19,6 +19,7 @@ pub fn read(text: Str, style: Style) -> Template fails Refusal {
     outline.is_read_as(text, style, result) and result.is_safe_to_write()
   }
 
+  claim if succeeds { outline.narrows_as(text, style, result) }
   claim if common.is_text(text, style) { succeeds }
 
   var scanner = scan.new(text), slots = List<Slot>(), literal = "", is_counting: Bool? = none
@@ -35,7 +36,7 @@ pub fn read(text: Str, style: Style) -> Template fails Refusal {
       }
 
     invariant every slot in slots {
-      slot.format.is_safe_to_write() and slot.key.is_safe_to_write()
+      slot.format.is_safe_to_write() and slot.key.is_safe_to_write() and slot.format.length == ""
     }
 
     spec ahead = scanner.rest
@@ -118,7 +119,7 @@ fn read_key(label: Str, style: Style, next: Size) -> Key? {
 // Reads "[[fill]align][sign][#][0][width][grouping][.precision][letter]".
 fn read_format(specifier: Str) -> Format? {
   claim if result is some(format) and not specifier.has('}') { format.is_safe_to_write() }
-  claim if result is not none { not specifier.has('{') }
+  claim if result is some(format) { not specifier.has('{') and format.length == "" }
   claim if result is some(format) {
     specifiers.parse(specifier).is_of(format, :named) and specifiers.is_native(format, :named)
   }

@@ -134,6 +134,7 @@ spec fn is_converted_as_declared(
   opaque
   is_converted(source, from, text, to, signature.by_kinds(arguments))
     and (not to.is_printf or reads_declared_sizes(text, to, arguments))
+    and (not to.is_printf or keeps_narrowing(source, from, text, to, arguments))
 }
 
 spec fn reads_declared_sizes(text: [u8], to: Style, arguments: [DeclaredArgument]) -> Bool {
@@ -144,6 +145,28 @@ spec fn reads_declared_sizes(text: [u8], to: Style, arguments: [DeclaredArgument
         and specifiers.reads_size_of(placeholder.text, argument.takes)
     }
   }
+}
+
+// Whether each slot for an int has "h" or "hh" just when its source did.
+spec fn keeps_narrowing(
+  source: [u8],
+  from: Style,
+  text: [u8],
+  to: Style,
+  arguments: [DeclaredArgument],
+) -> Bool {
+  opaque
+  before = outline.of(source, from) else return false
+  after = outline.of(text, to) else return false
+  after.placeholders.size == before.placeholders.size
+    and every at, placeholder in after.placeholders {
+      any number, argument in arguments {
+        takes_argument(placeholder.text, at, to, number, argument.name)
+          and (argument.takes != :integer
+            or specifiers.narrowing(placeholder.text, to)
+              == specifiers.narrowing(before.placeholders[at].text, from))
+      }
+    }
 }
 
 // Whether those left out are given translations, once each and in order, and the others are kept.

@@ -117,6 +117,16 @@ pub spec fn are_read_as(placeholders: [Placeholder], style: Style, slots: [Slot]
   }
 }
 
+// Whether the template has each "h" and "hh" of the text's placeholders, and no others.
+pub spec fn narrows_as(text: [u8], style: Style, template: Template) -> Bool {
+  opaque
+  of(text, style) is some(outline)
+    and outline.placeholders.size == template.slots.size
+    and every at, slot in template.slots {
+      specifiers.narrows_as(outline.placeholders[at].text, style, slot.format)
+    }
+}
+
 pub spec fn is_slot(placeholder: [u8], position: Int, style: Style, key: Key) -> Bool {
   opaque
   refers_to(label_of(placeholder, style), position, style, key)

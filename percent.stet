@@ -23,6 +23,7 @@ pub fn read(text: Str, style: Style) -> Template fails Refusal {
     outline.is_read_as(text, style, result) and result.is_safe_to_write()
   }
 
+  claim if succeeds { outline.narrows_as(text, style, result) }
   claim if common.is_text(text, style) { succeeds }
 
   var scanner = scan.new(text), slots = List<Slot>(), literal = "", is_counting: Bool? = none
@@ -37,6 +38,10 @@ pub fn read(text: Str, style: Style) -> Template fails Refusal {
       } else {
         some(common.is_bare(found.placeholders[0].text, style))
       }
+
+    invariant every at, slot in slots {
+      specifiers.narrows_as(found.placeholders[at].text, style, slot.format)
+    }
 
     plain = scanner.eat_until('%')
     literal.add(plain)
@@ -74,6 +79,7 @@ pub fn read(text: Str, style: Style) -> Template fails Refusal {
       proof joins(label, specifier, style)
       prove outline.is_slot(placeholder, slots.size, style, :index(key))
       prove specifiers.is_read_as(placeholder, style, format)
+      proof number_keeps_narrowing(label, specifier, format)
       proof outline.passes_placeholder(found, placeholder, scanner.rest, style)
       spec found = found.with_placeholder(placeholder)
       slots.push(Slot { before: replace(edit literal, ""), offset, key: :index(key), format })
@@ -122,6 +128,7 @@ fn read_format(edit scanner: Scanner) -> Format? {
   claim if result is some(format) {
     specifiers.parse(eaten(old scanner.rest, scanner.rest)).is_of(format, :sequential)
       and specifiers.is_native(format, :sequential)
+      and specifiers.narrows_as(eaten(old scanner.rest, scanner.rest), :sequential, format)
   }
 
   spec is_common = common.begins_with_specifier(old scanner.rest)

@@ -127,6 +127,7 @@ fn read(text: Str, take locale: Text?, style: Style) -> Template fails Refusal {
     outline.is_read_as(text, style, result) and result.is_safe_to_write()
   }
 
+  claim if succeeds { outline.narrows_as(text, style, result) }
   claim if common.is_text(text, style) { succeeds }
 
   parsed = (if style.is_printf {

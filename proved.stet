@@ -59,6 +59,9 @@ pub proof fn specifiers_by_hand() {
   claim specifiers.of("%2$-08.3lf", :sequential)
     == Specifier { width: 8, precision: 3, letter: "f" }
   claim specifiers.of(`{a:.<12}`, :named) == Specifier { width: 12, precision: none, letter: "" }
+  claim specifiers.narrowing("%1$02hhx", :sequential) == "hh"
+    and specifiers.narrowing("%hd", :sequential) == "h"
+    and specifiers.narrowing("%ld", :sequential) == ""
 }
 
 pub proof fn common_texts_by_hand() {

@@ -47,6 +47,17 @@ pub spec fn has_length(placeholder: [u8], length: [u8]) -> Bool {
     and every byte in placeholder[..start] { not is_letter(byte) or byte == '%' }
 }
 
+// The length modifier that narrows a placeholder's int to a short or a char, if it has one.
+pub spec fn narrowing(placeholder: [u8], style: Style) -> [u8] {
+  if not style.is_printf { return "" }
+  if has_length(placeholder, "h") { "h" } else if has_length(placeholder, "hh") { "hh" } else { "" }
+}
+
+pub spec fn narrows_as(placeholder: [u8], style: Style, format: Format) -> Bool {
+  narrowing(placeholder, style)
+    == if format.length is "h" | "hh" { format.length.bytes } else { [] }
+}
+
 // Whether a format has this width, precision and letter.
 pub spec fn Specifier.is_of(self, format: Format, style: Style) -> Bool {
   @width == format.width
@@ -67,9 +78,10 @@ pub spec fn is_read_as(placeholder: [u8], style: Style, format: Format) -> Bool 
   of(placeholder, style).is_of(format, style) and is_native(format, style)
 }
 
-// A letter that rows of Notation share is read as the first, and braces give an integer no
-// precision.
+// There's no "%hc", a letter that rows of Notation share is read as the first, and braces give an
+// integer no precision.
 pub spec fn is_native(format: Format, style: Style) -> Bool {
+  if format.notation == :character and format.length is "h" | "hh" { return false }
   if style.is_printf { return format.notation != :explicit_string }
   format.notation is not :string | :integer | :unsigned
     and (format.notation.takes != :integer or format.precision is none)
@@ -171,7 +183,7 @@ pub spec fn can_print(placeholder: [u8], style: Style, takes: ArgumentType) -> B
 pub spec fn reads_size_of(placeholder: [u8], takes: DeclaredType) -> Bool {
   letter = of(placeholder, :sequential).letter
   if takes == :integer64 { return has_length(placeholder, "ll") and letter != "c" }
-  if has_length(placeholder, "h") or has_length(placeholder, "hh") { return takes == :integer }
+  if narrowing(placeholder, :sequential) != "" { return takes == :integer and letter != "c" }
   has_length(placeholder, "") or (has_length(placeholder, "l") and letter == "c")
 }
 

@@ -23,13 +23,17 @@ proof fn declared_steps_convert(
 ) {
   spec by_kind = signature.by_kinds(arguments)
 
-  require outline.is_read_as(text, from, source)
+  require outline.is_read_as(text, from, source), outline.narrows_as(text, from, source)
   require signature.is_retargeted(source, target, arguments, to)
   require outline.is_written_as(target, types_for(to, by_kind), to, written)
 
   claim is_converted_as_declared(text, from, written, to, arguments)
 
-  if to.is_printf { sizes_are_declared(source, target, written, to, arguments) }
+  if to.is_printf {
+    sizes_are_declared(source, target, written, to, arguments)
+    narrowing_is_kept(text, from, source, target, written, to, arguments)
+  }
+
   prove every sized: Template {
     if signature.is_sized(source, sized, arguments)
         and group.is_retargeted(sized, target, by_kind, to) {
@@ -53,9 +57,38 @@ proof fn sizes_are_declared(
 
   require to.is_printf, signature.is_retargeted(source, target, arguments, to)
   require outline.is_written_as(target, takes, to, written)
+  require every slot in source.slots {
+    slot.format.notation != :character or slot.format.length is not "h" | "hh"
+  }
 
   claim reads_declared_sizes(written, to, arguments)
 
   found = outline.of(written, to) else return
   prove outline.are_written_as(target.slots, takes, to, found.placeholders)
+}
+
+proof fn narrowing_is_kept(
+  text: [u8],
+  from: Style,
+  source: Template,
+  target: Template,
+  written: [u8],
+  to: Style,
+  arguments: [DeclaredArgument],
+) {
+  spec takes = types_for(to, signature.by_kinds(arguments))
+
+  require outline.narrows_as(text, from, source)
+  require to.is_printf, signature.is_retargeted(source, target, arguments, to)
+  require outline.is_written_as(target, takes, to, written)
+
+  claim keeps_narrowing(text, from, written, to, arguments)
+
+  found = outline.of(written, to) else return
+  prove outline.are_written_as(target.slots, takes, to, found.placeholders)
+  prove every at, slot in target.slots {
+    specifiers.narrows_as(found.placeholders[at].text, to, slot.format)
+  } by {
+    specifiers.has_one_length(found.placeholders[at].text, slot.format)
+  }
 }

@@ -27,6 +27,11 @@ proof fn number_keeps_length(label: [u8], specifier: [u8], length: [u8]) {
   claim specifiers.has_length(['%'] + label + specifier, length)
 }
 
+proof fn number_keeps_narrowing(label: [u8], specifier: [u8], format: Format) {
+  require label.size == 0 or is_number(label), specifiers.narrows_as(specifier, :sequential, format)
+  claim specifiers.narrows_as(['%'] + label + specifier, :sequential, format)
+}
+
 proof fn writes_what_it_can(format: Format, takes: ArgumentType) {
   spec explicit = made_explicit(format, takes)
 
@@ -60,6 +65,8 @@ proof fn pieces_are_a_specifier(
   spec specifier = eaten(before, after)
   claim before == specifier + after and is_specifier(specifier)
   claim specifiers.parse(specifier) == pieces.meaning() and pieces.meaning().letter == [letter]
+  claim specifiers.has_length(specifier, "h") == (length == "h")
+  claim specifiers.has_length(specifier, "hh") == (length == "hh")
 
   specifiers.parses_pieces(pieces)
 }
