@@ -323,6 +323,8 @@ fn write_format(format: Format) -> Text fails Feature {
   }
 
   proof specifiers.spells_sizes(format)
+
+  // Nothing that was added above can be taken for a width or a letter.
   prove specifiers.are_flags(flags)
   prove if format.has_safe_length() { specifiers.parse(pieces.joined()) == pieces.meaning() } by {
     specifiers.parses_pieces(pieces)

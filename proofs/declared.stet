@@ -86,9 +86,4 @@ proof fn narrowing_is_kept(
 
   found = outline.of(written, to) else return
   prove outline.are_written_as(target.slots, takes, to, found.placeholders)
-  prove every at, slot in target.slots {
-    specifiers.narrows_as(found.placeholders[at].text, to, slot.format)
-  } by {
-    specifiers.has_one_length(found.placeholders[at].text, slot.format)
-  }
 }

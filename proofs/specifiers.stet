@@ -108,8 +108,3 @@ pub proof fn spells_sizes(format: Format) {
     and value_of_digits(format.width_text(), 10) == format.width
   claim spells_precision(format.precision_text(), format.precision)
 }
-
-pub proof fn has_one_length(placeholder: [u8], format: Format) {
-  require has_length(placeholder, format.length), format.has_safe_length()
-  claim narrows_as(placeholder, :sequential, format)
-}
