@@ -29,7 +29,7 @@ argument 1 is amount, a float
 argument 2 is discount, an integer
 ```
 
-demo/main.stet also handles a refusal. For Python, `stet build --lib python placeholders.stet -o dist/python` builds a wheel with the same `convert` and `convert_declared`. There the key `:name("user")` is written `Key.name_("user")`.
+demo/main.stet also handles a refusal. For Python, `stet build --lib python placeholders.stet -o dist/python` builds a wheel with the same `convert` and `convert_declared`. There the key `:name("user")` is written `Key.name_("user")`. Only callers in Stet and Python are promised that a new option needs no change from them.
 
 ## Declaring the arguments
 
@@ -130,6 +130,13 @@ Any text may leave off the last arguments. As a source, either printf style acce
 - Syntax that it doesn't read, such as `%*d`, `%p`, `%@`, `{0!r}`, `{0:z.1f}`, `{user.name}`, .NET's `{0,5}` and ICU's plurals.
 - Another platform's number pattern, such as `{0:0.00}` or `{0:#,##0}`, whatever the target. That's any brace format that begins with `0` or `#`, and has only `0`, `#`, `.`, `,` and `%`.
 - A percent sign that wasn't doubled and is followed by spaces and a letter, as in "50% discount". `% 5d`, `% .2f` and `%1$ d` are still read. So that the package can read all that it writes, `{0: d}` and any other slot that would take that form are refused for the sequential style.
+
+Those last two rules can't catch every text that was meant another way. These convert with no warning:
+
+- `{0:.00}` is read as a precision of 0, and not as two decimal places.
+- `a%2Fb`, as in a link, is read as having the slot `%2F`.
+- `%2s` is read as a width, and not as `%2$s`.
+- `{{name}}`, `${name}` and `%{name}` aren't read as other platforms mean them. In the named style, the first is the literal text "{name}", and the others are a slot after a literal `$` or `%`.
 
 ## Where the formatters differ
 

@@ -107,3 +107,16 @@ test "the sequential style never writes a slot that would be taken for one" {
     offset: 0,
   }
 }
+
+test "the lookalikes that README.md warns of are read as their own formatter reads them" {
+  (text, from, to, expected) = each(
+    (`{0:.00}`, Style.numbered, Style.numbered, `{0:.0}`),
+    ("a%2Fb", Style.sequential, Style.numbered, `a{0:2F}b`),
+    ("%2s", Style.sequential, Style.numbered, `{0:>2}`),
+    (`{{name}}`, Style.named, Style.sequential, `{name}`),
+    (`${name}`, Style.named, Style.sequential, "$%s"),
+    (`%{name}`, Style.named, Style.sequential, "%%%s"),
+  )
+
+  expect alone(text, from, to) == expected
+}
