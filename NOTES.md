@@ -44,6 +44,7 @@
 - Slots are numbered by the declared order, and reordering and skipping are judged against it.
 - A slot is a fault in its text if its argument isn't declared, or if it isn't meant for the declared type. A 64-bit integer suits any slot that an integer does, except a character's, whatever the target.
 - For printf, the declared type sets the length modifier: `ll` for a 64-bit integer, and otherwise none, except that `%lc` keeps its `l`, and an integer's slot its `h` or `hh`. So `%ls` becomes `%s` and `%Lf` becomes `%f`, and `%hhx` becomes `%llx` for a 64-bit integer, which doesn't narrow its value.
+- So one argument's slots may come out with different modifiers, as in "%1$hhx %1$x". That text converts again under the same declaration. Without one it's read, but its modifiers conflict for a printf target.
 - A declaration is at fault if it has a key twice, or one that the source style can't have. A preferred name may be for an unused argument, but not for an undeclared one.
 - A group with several faults is refused for one in the declaration first, then in the preferred names, and then in the message.
 - The reasons and types that only a declaration has aren't cases of `Reason` or `ArgumentType`, since callers of `convert` may match on all of those.

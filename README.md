@@ -199,7 +199,7 @@ These are only tested:
 - That fill, alignment, signs, `#`, `0` and thousands separators are read and carried over correctly. So a slot's width is proved, but not which side is padded, or with what. The rules about types, faults and refusals trust what was read.
 - That length modifiers besides `h` and `hh` are read correctly, and which of them mean the same C type.
 - That `convert` keeps a length modifier, and that under a declaration `%lc` keeps its `l` and `%c` gains none.
-- Which texts can be read besides the simple ones. That includes accepting flags, `%lld`, `%i`, `%u`, `%.2x`, `{0:b}`, `{0:n}` and `{0:%}`, and refusing a format that its formatter rejects, or a text that mixes `%s` with `%1$s`.
+- Which texts can be read besides the simple ones. That includes accepting flags, `%lld`, `%i`, `%u`, `%.2x`, `{0:b}`, `{0:n}` and `{0:%}`, and refusing a format that its formatter rejects, a number pattern, a percent sign before a word, or a text that mixes `%s` with `%1$s`.
 - Which names are valid. It's proved only that a name isn't empty and has no brace or colon.
 - Which reason, locale and offset a refusal has. So it's proved that a translation that's left out has a fault, but only tested that it's the one reported.
 

@@ -121,6 +121,13 @@ test "a declared integer keeps its slot's h or hh, between the printf styles" {
     == `{0:02x} {1:d} {2:d} {3:d}`
 }
 
+test "a text that narrows only one of an argument's slots can be read again" {
+  declaration = by_index([(0, :integer)])
+  text = convert_declared("%1$hhx %1$lx", [], :sequential, :numbered_printf, declaration).message
+  expect text == "%1$hhx %1$x"
+  expect convert_declared(text, [], :numbered_printf, :numbered_printf, declaration).message == text
+}
+
 test "length modifiers never conflict, even in one text" {
   expect convert_declared("%1$lc U+%1$04lX", [], :sequential, :numbered_printf, by_index([
     (0, :integer),
