@@ -1,8 +1,37 @@
 # placeholders
 
-Converts message templates among sequential, numbered and named placeholder styles, and keeps every argument attached to the right slot across all translations.
+This package converts message templates from one placeholder style to another, such as from "%s sent %s" to "{user} sent {file}". It's for a product that shares its messages between platforms. You give it a *group*, which is a message with all of its translations. It keeps every argument attached to the right slot in each of them, even where a translator has reordered the slots, and tells you the order in which callers must pass the arguments.
 
-Add it to your project with `stet add DIR local/placeholders`, where DIR is this folder. Then:
+## The four styles
+
+| Style | Looks like | Formatter | Literals | As a target, it refuses a text that |
+|-|-|-|-|-|
+| `:sequential` | `%s`, `%5.2f` | C's printf | `%%` | reorders, repeats or skips arguments |
+| `:numbered_printf` | `%1$s`, `%2$5.2f` | POSIX's printf | `%%` | skips an argument |
+| `:numbered` | `{0}`, `{1:5.2f}` | Python's `str.format` | `{{`, `}}` | |
+| `:named` | `{user}`, `{amount:5.2f}` | Python's `str.format` | `{{`, `}}` | |
+
+Any text may leave off the last arguments. As a source, either printf style accepts both `%s` and `%1$s`, and `:numbered` also accepts `{}`.
+
+## Slots, arguments and keys
+
+A *slot* is one placeholder in a text, and an *argument* is the value that a caller passes for it. Several slots can print the same argument. A slot is *untyped* if it has no letter to say what it prints, as with `{0}` and `{user:8}`.
+
+An argument's *key* is how the source texts refer to it. The key of `{user}` is `:name("user")`. In the other styles a key is an index that counts from 0, so the first `%s`, `%1$s` and `{0}` all have the key `:index(0)`. You use keys to say which names you prefer, and to declare arguments.
+
+## Which function to call
+
+`convert` works out the arguments from the texts, and converts the whole group or refuses all of it. `convert_declared` takes a list of the arguments and their types from you, and leaves out any translation that doesn't fit.
+
+**Choose `convert_declared` if you know what callers pass.** Without a declaration, each of these changes what they must pass, with no warning:
+
+- **An untyped slot can become `%s`.** "{count} files" becomes "%s files", and C can crash if callers go on passing an integer.
+- **A misspelled name becomes one more argument.** A translation may use an argument that the message doesn't, as "{count} Datei" does for "One file", and that argument joins the list. So "Hello {name}" with "Hallo {nmae}" has two arguments.
+- **An unused number is dropped.** "{0} {2}" becomes "%s %s", so a caller that still passes three values prints the wrong one.
+
+## Converting a group
+
+Add the package to your project with `stet add DIR local/placeholders`, where DIR is this folder. Save this program as main.stet, and run it with `stet run main.stet`. It converts a printf message and its German translation to the named style, with a preferred name for each argument.
 
 ```stet
 import local/placeholders { Key, Translation }
@@ -29,11 +58,22 @@ argument 1 is amount, a float
 argument 2 is discount, an integer
 ```
 
-demo/main.stet also handles a refusal. For Python, `stet build --lib python placeholders.stet -o dist/python` builds a wheel with the same `convert` and `convert_declared`. There the key `:name("user")` is written `Key.name_("user")`. Only callers in Stet and Python are promised that a new option needs no change from them.
+To try it in this folder, run `stet run demo/main.stet`, which also handles a refusal.
+
+For Python, `stet build --lib python placeholders.stet -o dist/python` builds a wheel with the same `convert` and `convert_declared`. There the key `:name("user")` is written `Key.name_("user")`. Only callers in Stet and Python are promised that a new option needs no change from them.
+
+## Arguments
+
+`converted.arguments` lists the group's arguments in the order that callers must pass them. This is how `convert` makes that list.
+
+- **Order.** Numbered arguments keep their order. If no text uses a number, it's left out and the later ones move up. Named arguments are listed as they first appear, starting with the message.
+- **`source`** is the argument's key.
+- **`name`** is the one that you preferred for that key, or else the argument's own (in snake case, if you ask), or else a default name from its key's index, such as `arg0` or `arg1`.
+- **`takes`** is what callers may pass. An untyped slot such as `{0}` takes its type from the argument's other slots, so with `{0:d}` in any text it becomes `%d`. For braces, a type may stay open, as `:anything`, `:number` or `:text_or_float`. printf needs an exact one, so there an open type becomes `:text`, or `:integer` for a number. Write `{0:f}` in one text if it's really a float.
 
 ## Declaring the arguments
 
-`convert` works out the arguments from the texts, so a translation can change them, and one bad translation refuses the group. If you know what callers pass, use `convert_declared`, as demo/declared/main.stet does:
+A *declaration* gives each argument's key and type, in the order that callers of the converted texts will pass them. This program, like demo/declared/main.stet, declares a folder and a 64-bit count, and finds that the French translation has the wrong name for one:
 
 ```stet
 import local/placeholders { Declared, Translation }
@@ -63,10 +103,10 @@ de: Eine Datei in %1$s
 left out translation fr, at byte 22: argument dossier isn't declared
 ```
 
-- **The list** is exactly the declared arguments, in that order, even those that no text uses. Slots are numbered by it, and reordering and skipping are judged against it. Keys and names are as under Arguments, and preferred names go after the declaration.
-- **Types** are `:text`, `:integer`, `:integer64` and `:float`. An untyped slot takes the declared one. A 64-bit integer suits any integer's slot but a character's.
-- **For printf,** pass a `char *`, an `int`, a `long long` or a `double`. The source's length modifier is replaced, by `ll` for `:integer64` and otherwise by none, except that `%lc` keeps its `l`, and a slot for an `:integer` keeps its own `h` or `hh`, as in `%02hhx`.
-- **A bad translation is left out, so look at `left_out`.** Each entry has the translation's `position`, counted from 0, and a `refusal` with its `reason`, `locale` and `offset`. The reason is `:undeclared`, `:wrong_type`, or `:general` around one of `convert`'s.
+- **The list** is exactly the declared arguments, in that order, even those that no text uses. Slots are numbered by it, and reordering and skipping are judged against it. Keys and names are as under Arguments, and any preferred names are passed after the declaration.
+- **Types** are `:text`, `:integer`, `:integer64` and `:float`. An untyped slot takes the declared one. A 64-bit integer can go in any integer's slot except a character's, whatever the target.
+- **For printf,** pass a `char *`, an `int`, a `long long` or a `double`. The source's length modifier is replaced, by `ll` for `:integer64` and otherwise by none, except that `%lc` keeps its `l`, and a slot for an `:integer` keeps its own `h` or `hh`, as in `%02hhx`. So `%ls` becomes `%s` and `%Lf` becomes `%f`, and `%hhx` becomes `%llx` for an `:integer64`.
+- **A bad translation is left out, so look at `left_out`.** Each entry has the translation's `position`, counted from 0, and a `refusal` with its `reason`, `locale` and `offset`. The reason is `:undeclared` if a slot's argument isn't declared, `:wrong_type` if a slot isn't meant for the declared type, or else `:general`, which holds one of the reasons under Refusals.
 - **The call fails** with a `DeclaredRefusal` only for a fault in the message, the preferred names or the declaration. A declaration can't have a key twice (`:declared_twice`), or one that the source style can't have (`:bad_key`).
 
 ## Names in snake case
@@ -98,29 +138,9 @@ file-count is now file_count
 - **Keys keep the source's spelling,** so write `:name("userName")` in preferred names and in a declaration, and expect it in `source` and in refusals.
 - **Two arguments can't get one name.** `{userName} {user_name}` is refused with `:duplicate_name("user_name")`, until you prefer another name for one of them. Without a declaration, and if neither has a preferred name, the refusal has the locale and offset of the first slot of the one that appears later. Other clashes have no place.
 
-## Styles
-
-| Style | Looks like | Formatter | Literals | As a target, it refuses a text that |
-|-|-|-|-|-|
-| `:sequential` | `%s`, `%5.2f` | C's printf | `%%` | reorders, repeats or skips arguments |
-| `:numbered_printf` | `%1$s`, `%2$5.2f` | POSIX's printf | `%%` | skips an argument |
-| `:numbered` | `{0}`, `{1:5.2f}` | Python's `str.format` | `{{`, `}}` | |
-| `:named` | `{user}`, `{amount:5.2f}` | Python's `str.format` | `{{`, `}}` | |
-
-Any text may leave off the last arguments. As a source, either printf style accepts both `%s` and `%1$s`, and `:numbered` also accepts `{}`.
-
-## Arguments
-
-`converted.arguments` lists the group's arguments in the order that callers must pass them. This is how `convert` makes that list.
-
-- **Order.** Numbered arguments keep their order. If no text uses a number, it's left out and the later ones move up. Named arguments are listed as they first appear, starting with the message.
-- **`source`** is the argument's key in the source: `:name("user")`, or `:index(0)` for the first `%s`, for `%1$s` and for `{0}`.
-- **`name`** is the one that you preferred for that key, or else the argument's own (in snake case, if you ask), or else `arg0`, `arg1` and so on, by its source index.
-- **`takes`** is what callers may pass. An untyped slot such as `{0}` takes its type from the argument's other slots, so with `{0:d}` in any text it becomes `%d`. For braces, a type may stay open, as `:anything`, `:number` or `:text_or_float`. printf needs an exact one, so there an open type becomes `:text`, or `:integer` for a number. Write `{0:f}` in one text if it's really a float.
-
 ## Refusals
 
-`convert` converts the whole group or fails with a `Refusal`, which has a `reason`, the translation's `locale` and a byte `offset`, and prints as a sentence. That gives a numbered argument by its key, so the one in `%2$s` is "argument 1 (counting from 0)". refusal.stet lists the reasons. Besides a bad order, it refuses:
+`convert` converts the whole group or fails with a `Refusal`, which has a `reason`, the translation's `locale`, and an `offset` that counts bytes in the text that you gave. A refusal prints as a sentence, which gives a numbered argument by its key, so the one in `%2$s` is "argument 1 (counting from 0)". refusal.stet lists the reasons. Besides an order that the target style can't have, `convert` refuses these:
 
 - Texts that disagree about a type, such as `%d` and `%s`.
 - A preferred name that's invalid, is used twice, or is for no argument.
@@ -143,11 +163,13 @@ Those last two rules can't catch every text that was meant another way. These co
 A converted slot prints what the source did, with these exceptions:
 
 - printf has no untyped slot for a float, so `{0}` becomes `%.15g` and `{0:.3}` becomes `%.3g`. These show the same number to 15 digits, but may spell it differently, as with 3 for 3.0.
-- Braces give an integer no size, so `{0:d}` becomes `%d`, which takes only a C `int`. If a value can pass 32 bits, declare it as `:integer64`, which gives `%lld`.
+- Braces don't say how many bits an integer has, so `{0:d}` becomes `%d`, which takes only a C `int`. If a value can pass 32 bits, declare it as `:integer64`, which gives `%lld`.
 - C prints a negative value of `%u`, `%o` or `%x` as unsigned, prints 0 with no prefix in `%#x`, narrows a value for `%hd`, may print `-nan`, and pads infinity and NaN only with spaces.
 - C counts text in bytes and Python in characters, which affects a width, a precision and `%c` outside ASCII. C's decimal point follows the locale.
 
 ## What's proved, and what's tested
+
+What's proved holds for every input, and what's tested has only been tried on some. `stet prove` checks the proofs, and `stet test --scripts` runs the tests.
 
 These are proved of both `convert` and `convert_declared`, from the texts that you pass to the texts that they return:
 
@@ -184,7 +206,7 @@ These are proved of `convert_declared`:
   - A NUL byte, if either style is printf's.
   - An order or a format that the target can't say.
 - **Refusals.** The whole group is refused exactly when the message doesn't convert, the declaration or a preferred name has a fault, or two arguments would get one name.
-- **Sizes.** For a printf target, a 64-bit integer's slot has `ll` and isn't `%c`. An `:integer`'s slot has `h` just when its source did, and likewise `hh`. No other slot has a length modifier, except `%lc`.
+- **Length modifiers.** For a printf target, a 64-bit integer's slot has `ll` and isn't `%c`. An `:integer`'s slot has `h` just when its source did, and likewise `hh`. No other slot has a length modifier, except `%lc`.
 
 All of those hold with `snake_case` on or off. So it never changes literal text, or a slot's width, precision or letter.
 
