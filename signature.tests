@@ -1,22 +1,9 @@
 import ./braces
 import ./percent
-
-fn texts(keys: [Key]) -> List<Declared> { keys.map(source => Declared { source, takes: :text }) }
-
-fn sentence(keys: [Key], from: Style, take preferred: List<(Key, Text)> = []) -> Text {
-  _ = of(texts(keys), from, Map.of_pairs(preferred), snake_case: false) catch fault {
-    return "{fault}"
-  }
-
-  "it has no fault"
-}
+import ./tests/helpers { declare, sentence }
 
 test "the arguments are those declared, in their order, and are named as usual" {
-  declaration = [
-    Declared { source: :index(7), takes: :float },
-    Declared { source: :index(0), takes: :integer64 },
-  ]
-
+  declaration = declare([(:index(7), :float), (:index(0), :integer64)])
   preferred: Map<Key, Text> = Map.of_pairs([(:index(0), "size")])
   expect of(declaration, :numbered, preferred, snake_case: false).arguments == [
     DeclaredArgument { source: :index(7), name: "arg7", takes: :float },
@@ -27,7 +14,7 @@ test "the arguments are those declared, in their order, and are named as usual" 
 }
 
 test "a key can't be declared twice, even with another type" {
-  declaration = texts([:name("a"), :name("b")]) + [Declared { source: :name("a"), takes: :float }]
+  declaration = declare([(:name("a"), :text), (:name("b"), :text), (:name("a"), :float)])
   expect of(declaration, :named, Map(), snake_case: false) fails DeclaredRefusal {
     reason: :declared_twice(:name("a")),
     locale: none,
@@ -48,29 +35,38 @@ test "the named style has only valid names, and the others only numbers" {
 
   // A valid preferred name doesn't excuse the key.
   preferred: Map<Key, Text> = Map.of_pairs([(key, "valid")])
-  expect of(texts([key]), from, preferred, snake_case: false) fails DeclaredRefusal {
+  expect of(declare([(key, :text)]), from, preferred, snake_case: false) fails DeclaredRefusal {
     reason,
     locale: none,
     offset: none,
   } and reason == :bad_key(key)
 }
 
-test "a fault in the declaration or the names is told with its key and no place" {
-  expect sentence([:index(1), :index(1)], :numbered)
+test "a fault in the declaration is told with its key and no place" {
+  twice = declare([(:index(1), :text), (:index(1), :text)])
+  expect sentence(() => of(twice, :numbered, Map(), false))
     == "argument 1 (counting from 0) is declared twice"
-  expect sentence([:index(0)], :named) == "the source style can't have an argument numbered 0"
-  expect sentence([:name("x y")], :named) == `the source style can't have an argument named "x y"`
-  expect sentence([:name("a")], :named, [(:name("b"), "c")])
-    == "a name is preferred for argument b, which isn't declared"
-  expect sentence([:name("a")], :named, [(:name("a"), "1st")])
-    == `"1st" can't be the name of an argument`
-  expect sentence([:name("a"), :name("b")], :named, [(:name("a"), "b")])
-    == `two arguments would be named "b"`
+  expect sentence(() => of(declare([(:index(0), :text)]), :named, Map(), false))
+    == "the source style can't have an argument numbered 0"
+  expect sentence(() => of(declare([(:name("x y"), :text)]), :named, Map(), false))
+    == `the source style can't have an argument named "x y"`
+}
+
+test "under a declaration, a fault in the preferred names is told with no place" {
+  (a, b) = (Key.name("a"), Key.name("b"))
+  (declaration, key, name, expected) = each(
+    (declare([(a, :text)]), b, "c", "a name is preferred for argument b, which isn't declared"),
+    (declare([(a, :text)]), a, "1st", `"1st" can't be the name of an argument`),
+    (declare([(a, :text), (b, :text)]), a, "b", `two arguments would be named "b"`),
+  )
+
+  names: Map<Key, Text> = Map.of_pairs([(key, name)])
+  expect sentence(() => of(declaration, :named, names, false)) == expected
 }
 
 // Argument 1 is declared first, as text.
 fn retargeted(text: Str, from: Style, takes: DeclaredType) -> Template {
-  declaration = texts([:index(1)]) + [Declared { source: :index(0), takes }]
+  declaration = declare([(:index(1), :text), (:index(0), takes)])
   source = if from.is_printf { percent.read(text, from) } else { braces.read(text, from) }
   of(declaration, from, Map(), snake_case: false).retarget(source, :numbered)
 }

@@ -1,19 +1,7 @@
 import placeholders {
-  Declared, DeclaredConverted, DeclaredReason, DeclaredRefusal, DeclaredType, Key, Style,
-  Translation, convert_declared,
+  DeclaredConverted, DeclaredReason, DeclaredRefusal, Key, Reason, Style, convert_declared,
 }
-
-fn by_name(entries: [(Str, DeclaredType)]) -> List<Declared> {
-  entries.map(((name, takes)) => Declared { source: :name(name), takes })
-}
-
-fn by_index(entries: [(Size, DeclaredType)]) -> List<Declared> {
-  entries.map(((index, takes)) => Declared { source: :index(index), takes })
-}
-
-fn labeled(texts: [(Str, Str)]) -> List<Translation> {
-  texts.map(((locale, text)) => Translation { locale, text })
-}
+import ./helpers { declare, labeled }
 
 fn names_of(converted: DeclaredConverted) -> List<Text> {
   converted.arguments.map(argument => argument.name)
@@ -28,7 +16,7 @@ fn faults_of(converted: DeclaredConverted) -> List<(Size, Text?, Size?, Declared
 test "order is judged against the declaration" {
   message = `{count} files in {folder}`
   german = labeled([("de", `Eine Datei in {folder}`)])
-  declaration = by_name([("folder", :text), ("count", :integer)])
+  declaration = declare([(:name("folder"), :text), (:name("count"), :integer)])
   converted = convert_declared(message, german, :named, :numbered_printf, declaration)
   expect converted.message == "%2$d files in %1$s"
   expect converted.translations == labeled([("de", "Eine Datei in %1$s")])
@@ -49,8 +37,9 @@ test "bad translations are left out, and the others convert" {
     ("es", `Hola {name:d}`),
   ])
 
-  converted =
-    convert_declared(`Hello {name}`, translations, :named, :numbered, by_name([("name", :text)]))
+  converted = convert_declared(`Hello {name}`, translations, :named, :numbered, declare([
+    (:name("name"), :text),
+  ]))
   expect converted.message == `Hello {0}`
   expect converted.translations == labeled([("it", `Ciao {0}`)])
   expect faults_of(converted) == [
@@ -69,7 +58,7 @@ test "bad translations are left out, and the others convert" {
 test "an argument that no text uses keeps its place, and may have a name" {
   message = `{0} of {2}`
   names: Map<Key, Text> = Map.of_pairs([(:index(1), "spare")])
-  in_order = by_index([(0, :integer), (1, :integer), (2, :integer)])
+  in_order = declare([(:index(0), :integer), (:index(1), :integer), (:index(2), :integer)])
   numbered = convert_declared(message, [], :numbered, :numbered, in_order, names)
   expect numbered.message == `{0} of {2}`
   expect names_of(numbered) == ["arg0", "spare", "arg2"]
@@ -82,7 +71,7 @@ test "an argument that no text uses keeps its place, and may have a name" {
     names,
   ) fails DeclaredRefusal { reason: :general(:skipped), locale: none, offset: 7 }
 
-  spare_last = by_index([(0, :integer), (2, :integer), (1, :integer)])
+  spare_last = declare([(:index(0), :integer), (:index(2), :integer), (:index(1), :integer)])
   sequential = convert_declared(message, [], :numbered, :sequential, spare_last, names)
   expect sequential.message == "%d of %d"
   expect names_of(sequential) == ["arg0", "arg2", "spare"]
@@ -90,7 +79,8 @@ test "an argument that no text uses keeps its place, and may have a name" {
 
 test "an untyped slot takes its declared type" {
   translations = labeled([("de", `{size:x}`), ("fr", `{size:c}`), ("it", `{size} {who}`)])
-  declaration = by_name([("size", :integer64), ("ratio", :float), ("who", :text)])
+  declaration =
+    declare([(:name("size"), :integer64), (:name("ratio"), :float), (:name("who"), :text)])
   converted =
     convert_declared(`{size:8} {ratio} {who:8} 5%`, translations, :named, :sequential, declaration)
   expect converted.message == "%8lld %.15g %-8s 5%%"
@@ -102,7 +92,7 @@ test "an untyped slot takes its declared type" {
 
 test "the declared type replaces the source's length modifier" {
   translations = labeled([("de", "%hd von %ld"), ("fr", "%d %c %s")])
-  declaration = by_index([(0, :integer64), (1, :integer)])
+  declaration = declare([(:index(0), :integer64), (:index(1), :integer)])
   converted =
     convert_declared("%zu of %lc", translations, :sequential, :numbered_printf, declaration)
   expect converted.message == "%1$llu of %2$lc"
@@ -113,7 +103,12 @@ test "the declared type replaces the source's length modifier" {
 test "a declared integer keeps its slot's h or hh, between the printf styles" {
   message = "%02hhx %hd %ld %hd"
   german = labeled([("de", "%1$d")])
-  declaration = by_index([(0, :integer), (1, :integer), (2, :integer), (3, :integer64)])
+  declaration = declare([
+    (:index(0), :integer),
+    (:index(1), :integer),
+    (:index(2), :integer),
+    (:index(3), :integer64),
+  ])
   converted = convert_declared(message, german, :sequential, :numbered_printf, declaration)
   expect converted.message == "%1$02hhx %2$hd %3$d %4$lld"
   expect converted.translations == german
@@ -122,16 +117,16 @@ test "a declared integer keeps its slot's h or hh, between the printf styles" {
 }
 
 test "a text that narrows only one of an argument's slots can be read again" {
-  declaration = by_index([(0, :integer)])
+  declaration = declare([(:index(0), :integer)])
   text = convert_declared("%1$hhx %1$lx", [], :sequential, :numbered_printf, declaration).message
   expect text == "%1$hhx %1$x"
   expect convert_declared(text, [], :numbered_printf, :numbered_printf, declaration).message == text
 }
 
 test "length modifiers never conflict, even in one text" {
-  expect convert_declared("%1$lc U+%1$04lX", [], :sequential, :numbered_printf, by_index([
-    (0, :integer),
-  ])).message == "%1$lc U+%1$04X"
+  declaration = declare([(:index(0), :integer)])
+  converted = convert_declared("%1$lc U+%1$04lX", [], :sequential, :numbered_printf, declaration)
+  expect converted.message == "%1$lc U+%1$04X"
 }
 
 test "a 64-bit integer isn't a character, whatever the target" {
@@ -140,7 +135,7 @@ test "a 64-bit integer isn't a character, whatever the target" {
     [],
     :sequential,
     each(Style.all),
-    by_index([(0, :integer64)]),
+    declare([(:index(0), :integer64)]),
   ) fails DeclaredRefusal { reason: :wrong_type(:index(0), :integer64), locale: none, offset: 0 }
 }
 
@@ -165,7 +160,7 @@ test "a translation is left out for each fault that refuses a group without a de
     ("h", ""),
   ])
 
-  declaration = by_index([(0, :text), (1, :text)])
+  declaration = declare([(:index(0), :text), (:index(1), :text)])
   converted = convert_declared("", translations, :numbered, :sequential, declaration)
   expect converted.translations == labeled([("h", "")])
   expect faults_of(converted) == [
@@ -190,35 +185,49 @@ test "a NUL byte is a fault only if either style is printf's" {
   }
 }
 
-fn whole_refusal(keys: [Key], take names: List<(Key, Text)> = []) -> DeclaredRefusal? {
-  declaration = keys.map(source => Declared { source, takes: :text })
-  _ = convert_declared(`{a}`, [], :named, :named, declaration, Map.of_pairs(names)) catch refusal {
-    return refusal
-  }
+test "a fault in the declaration or the message refuses the whole group" {
+  (a, b, spaced) = (Key.name("a"), Key.name("b"), Key.name("x y"))
+  (declaration, expected) = each(
+    (declare([(a, :text), (a, :text)]), DeclaredRefusal { reason: :declared_twice(a) }),
+    (declare([(a, :text), (:index(0), :text)]), DeclaredRefusal { reason: :bad_key(:index(0)) }),
+    (declare([(a, :text), (spaced, :text)]), DeclaredRefusal { reason: :bad_key(spaced) }),
+    (declare([(b, :text)]), DeclaredRefusal { reason: :undeclared(a), offset: 0 }),
+  )
 
-  none
+  expect convert_declared(`{a}`, [], :named, :named, declaration) fails DeclaredRefusal(refusal)
+    and refusal == expected
 }
 
-test "the group is refused whole for a fault in the declaration, the names or the message" {
+test "under a declaration, a fault in the preferred names refuses the whole group" {
   (a, b) = (Key.name("a"), Key.name("b"))
-  expect whole_refusal([a, a]) == DeclaredRefusal { reason: :declared_twice(a) }
-  expect whole_refusal([a, :index(0)]) == DeclaredRefusal { reason: :bad_key(:index(0)) }
-  expect whole_refusal([a, :name("x y")]) == DeclaredRefusal { reason: :bad_key(:name("x y")) }
-  expect whole_refusal([b]) == DeclaredRefusal { reason: :undeclared(a), offset: 0 }
-  expect whole_refusal([a], [(b, "c")])
-    == DeclaredRefusal { reason: :general(:unknown_argument(b)) }
-  expect whole_refusal([a, b], [(a, "b")])
-    == DeclaredRefusal { reason: :general(:duplicate_name("b")) }
+  (declaration, key, name, reason) = each(
+    (declare([(a, :text)]), b, "c", Reason.unknown_argument(b)),
+    (declare([(a, :text), (b, :text)]), a, "b", Reason.duplicate_name("b")),
+  )
+
+  names: Map<Key, Text> = Map.of_pairs([(key, name)])
+  expect convert_declared(`{a}`, [], :named, :named, declaration, names) fails DeclaredRefusal(why)
+    and why == DeclaredRefusal { reason: :general(reason) }
 }
 
 test "a fault in the declaration is told first, and then one in the names" {
   (b, c) = (Key.name("b"), Key.name("c"))
-  expect whole_refusal([b, b], [(c, "d")])?.reason == DeclaredReason.declared_twice(b)
-  expect whole_refusal([b], [(c, "d")])?.reason == DeclaredReason.general(:unknown_argument(c))
+  (declaration, expected) = each(
+    (declare([(b, :text), (b, :text)]), DeclaredReason.declared_twice(b)),
+    (declare([(b, :text)]), DeclaredReason.general(:unknown_argument(c))),
+  )
+
+  names: Map<Key, Text> = Map.of_pairs([(c, "d")])
+  expect convert_declared(`{a}`, [], :named, :named, declaration, names) fails DeclaredRefusal(why)
+    and why.reason == expected
 }
 
 test "in snake case, every declared argument is respelled, used or not, and keeps its key" {
-  declaration = by_name([("folderName", :text), ("fileCount", :integer64), ("spareValue", :float)])
+  declaration = declare([
+    (:name("folderName"), :text),
+    (:name("fileCount"), :integer64),
+    (:name("spareValue"), :float),
+  ])
   message = `{fileCount} files in {folderName}`
   converted = convert_declared(message, [], :named, :numbered_printf, declaration, snake_case: true)
   expect converted.message == "%2$lld files in %1$s"
@@ -229,7 +238,7 @@ test "in snake case, every declared argument is respelled, used or not, and keep
 }
 
 fn greeting_in_snake_case(translations: [(Str, Str)]) -> DeclaredConverted {
-  declaration = by_name([("userName", :text)])
+  declaration = declare([(:name("userName"), :text)])
   message = `Hello {userName}`
   convert_declared(message, labeled(translations), :named, :named, declaration, snake_case: true)
 }
@@ -248,7 +257,7 @@ test "in snake case, a slot still has to spell its key as it's declared" {
 }
 
 test "declared keys with one spelling in snake case are refused, until one has a preferred name" {
-  declaration = by_name([("userId", :text), ("userID", :text)])
+  declaration = declare([(:name("userId"), :text), (:name("userID"), :text)])
   to = each(Style.all)
   expect convert_declared("", [], :named, to, declaration, snake_case: true) fails DeclaredRefusal {
     reason: :general(:duplicate_name("user_id")),

@@ -1,19 +1,16 @@
 // Texts that a formatter would take, though their authors meant something else.
-import placeholders {
-  Declared, DeclaredRefusal, DeclaredType, Key, Reason, Refusal, Style, Translation,
-  convert_declared,
-}
-import ./helpers { alone }
+import placeholders { DeclaredRefusal, DeclaredType, Key, Reason, Refusal, Style, convert_declared }
+import ./helpers { alone, declare, labeled }
 
 // Without a declaration the text refuses its group, and under any it's left out.
 fn expect_unsupported(text: Str, from: Style, placeholder: Str, offset: Size) {
   reason = Reason.bad_placeholder(placeholder)
   source: Key = if from == :named { :name("n") } else { :index(0) }
-  translations = [Translation { locale: "de", text }]
+  translations = labeled([("de", text)])
   for to in Style.all {
     expect alone(text, from, to) fails Refusal(refusal) and refusal == Refusal { reason, offset }
     for takes in DeclaredType.all {
-      converted = convert_declared("", translations, from, to, [Declared { source, takes }])
+      converted = convert_declared("", translations, from, to, declare([(source, takes)]))
       expect converted.left_out.map(each => each.refusal)
         == [DeclaredRefusal { reason: :general(reason), locale: "de", offset }]
     }
@@ -68,15 +65,11 @@ test "a percent sign that wasn't doubled doesn't eat the word after it" {
 }
 
 test "a translation that forgot to double one is left out, though an integer is declared" {
-  translations = [
-    Translation { locale: "en-GB", text: "100% done" },
-    Translation { locale: "de", text: "%d %% erledigt" },
-  ]
-
-  declaration = [Declared { source: :index(0), takes: :integer }]
+  translations = labeled([("en-GB", "100% done"), ("de", "%d %% erledigt")])
+  declaration = declare([(:index(0), :integer)])
   converted = convert_declared("%d%% done", translations, :sequential, :named, declaration)
   expect converted.message == `{arg0:d}% done`
-  expect converted.translations == [Translation { locale: "de", text: `{arg0:d} % erledigt` }]
+  expect converted.translations == labeled([("de", `{arg0:d} % erledigt`)])
   expect converted.left_out.map(each => (each.position, each.refusal)) == [
     (0, DeclaredRefusal { reason: :general(:bad_placeholder("% d")), locale: "en-GB", offset: 3 }),
   ]

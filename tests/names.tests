@@ -1,9 +1,5 @@
-import placeholders { Converted, Key, Reason, Refusal, Style, Translation, convert }
-import ./helpers { texts_of }
-
-fn with_names(message: Str, from: Style, take names: List<(Key, Text)>) -> Converted {
-  convert(message, [], from, :named, Map.of_pairs(names))
-}
+import placeholders { Key, Reason, Refusal, Style, Translation, convert }
+import ./helpers { texts_of, with_names }
 
 test "a preferred name follows its argument into a reordered translation" {
   names: Map<Key, Text> = Map.of_pairs([(:index(1), "file"), (:index(0), "user")])

@@ -1,8 +1,6 @@
 // The package has to read every text that it writes, though it refuses some that a formatter takes.
-import placeholders {
-  Declared, DeclaredReason, DeclaredRefusal, DeclaredType, Style, convert_declared,
-}
-import ./helpers { alone }
+import placeholders { DeclaredReason, DeclaredRefusal, DeclaredType, Style, convert_declared }
+import ./helpers { alone, declare }
 
 // Every way to take one choice from each part, in order.
 fn combinations(parts: [List<Text>]) -> List<Text> {
@@ -30,7 +28,7 @@ fn slots_of(style: Style) -> List<Text> {
 fn converted(text: Str, from: Style, to: Style, declared: DeclaredType?) -> Text
     fails DeclaredRefusal {
   if declared is some(takes) {
-    return convert_declared(text, [], from, to, [Declared { source: :index(0), takes }]).message
+    return convert_declared(text, [], from, to, declare([(:index(0), takes)])).message
   }
 
   alone(text, from, to) catch refusal { fail DeclaredRefusal { reason: :general(refusal.reason) } }

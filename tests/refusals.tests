@@ -1,61 +1,44 @@
-import placeholders {
-  Declared, DeclaredReason, DeclaredRefusal, Key, Refusal, Style, Translation, convert,
-  convert_declared,
-}
-
-fn sentence(
-  message: Str,
-  translation: Str,
-  from: Style,
-  to: Style,
-  take names: List<(Key, Text)> = [],
-) -> Text {
-  translations = [Translation { locale: "de", text: translation }]
-  _ = convert(message, translations, from, to, Map.of_pairs(names)) catch refusal {
-    return "{refusal}"
-  }
-
-  "it was converted"
-}
+import placeholders { DeclaredReason, DeclaredRefusal, Key, Refusal, convert_declared }
+import ./helpers { declare, labeled, sentence, together, with_names }
 
 test "a fault in a text is told with that text and the byte where it is" {
-  expect sentence("é}", "", :named, :named)
+  expect sentence(() => together(["é}", ""], :named, :named))
     == "the message, at byte 2: a literal brace has to be doubled"
-  expect sentence("", "at %5p here", :sequential, :named)
-    == `translation de, at byte 3: "%5p" isn't a supported placeholder in the source style`
-  expect sentence("", "%s %1$s", :sequential, :named)
-    == "translation de, at byte 3: some placeholders are numbered and some aren't"
-  expect sentence("%s\0", "", :sequential, :named)
+  expect sentence(() => together(["", "at %5p here"], :sequential, :named))
+    == `translation t1, at byte 3: "%5p" isn't a supported placeholder in the source style`
+  expect sentence(() => together(["", "%s %1$s"], :sequential, :named))
+    == "translation t1, at byte 3: some placeholders are numbered and some aren't"
+  expect sentence(() => together(["%s\0", ""], :sequential, :named))
     == "the message, at byte 2: a printf style can't hold a NUL byte"
-  expect sentence(`{0} {0}`, "", :numbered, :sequential)
+  expect sentence(() => together([`{0} {0}`, ""], :numbered, :sequential))
     == "the message, at byte 4: the sequential style can't repeat an argument"
-  expect sentence(`{0} {1}`, `x {1}`, :numbered, :numbered_printf)
-    == "translation de, at byte 2: a printf style can't skip an earlier argument"
-  expect sentence(`{a:d}`, `x {a:f}`, :named, :named)
-    == "translation de, at byte 2: argument a is a float here, but an integer earlier"
-  expect sentence("%s %d", "%s %ld", :sequential, :sequential)
-    == "translation de, at byte 3: argument 1 (counting from 0) has a different C type earlier"
-  expect sentence(`{0} {1}`, `{0} {1:^9}`, :numbered, :sequential)
-    == "translation de, at byte 4: the target style has no equivalent of this fill or alignment"
-  expect sentence("%s %d", "%s %.2d", :sequential, :named)
-    == "translation de, at byte 3: the target style has no equivalent of this precision on an integer"
+  expect sentence(() => together([`{0} {1}`, `x {1}`], :numbered, :numbered_printf))
+    == "translation t1, at byte 2: a printf style can't skip an earlier argument"
+  expect sentence(() => together([`{a:d}`, `x {a:f}`], :named, :named))
+    == "translation t1, at byte 2: argument a is a float here, but an integer earlier"
+  expect sentence(() => together(["%s %d", "%s %ld"], :sequential, :sequential))
+    == "translation t1, at byte 3: argument 1 (counting from 0) has a different C type earlier"
+  expect sentence(() => together([`{0} {1}`, `{0} {1:^9}`], :numbered, :sequential))
+    == "translation t1, at byte 4: the target style has no equivalent of this fill or alignment"
+  expect sentence(() => together(["%s %d", "%s %.2d"], :sequential, :named))
+    == "translation t1, at byte 3: the target style has no equivalent of this precision on an integer"
 }
 
 test "a fault in the preferred names is told with no place" {
-  expect sentence("%s", "", :sequential, :named, [(:index(1), "a")])
+  expect sentence(() => with_names("%s", :sequential, [(:index(1), "a")]))
     == "a name is preferred for argument 1 (counting from 0), which no text uses"
-  expect sentence("%s", "", :sequential, :named, [(:index(0), "a b")])
+  expect sentence(() => with_names("%s", :sequential, [(:index(0), "a b")]))
     == `"a b" can't be the name of an argument`
-  expect sentence("%s %s", "", :sequential, :named, [(:index(0), "arg1")])
+  expect sentence(() => with_names("%s %s", :sequential, [(:index(0), "arg1")]))
     == `two arguments would be named "arg1"`
 }
 
 test "an argument's number is said to count from 0, since printf's own count from 1" {
-  expect sentence("%1$s %2$s %2$d", "", :numbered_printf, :numbered)
+  expect sentence(() => together(["%1$s %2$s %2$d", ""], :numbered_printf, :numbered))
     == "the message, at byte 10: argument 1 (counting from 0) is an integer here, but text earlier"
 
-  german = [Translation { locale: "de", text: "%1$s %2$s" }]
-  declaration = [Declared { source: :index(0), takes: :text }]
+  german = labeled([("de", "%1$s %2$s")])
+  declaration = declare([(:index(0), :text)])
   converted = convert_declared("%1$s", german, :numbered_printf, :numbered, declaration)
   expect converted.left_out.map(each => "{each.refusal}")
     == ["translation de, at byte 5: argument 1 (counting from 0) isn't declared"]
@@ -93,6 +76,6 @@ test "so is the number in any refusal, and nothing else is" (refusal: DeclaredRe
 
 test "a key prints plainly, and so does a name that looks like a number" {
   expect "{Key.index(1)}" == "1"
-  expect sentence("%s", "", :sequential, :named, [(:name("1"), "a")])
+  expect sentence(() => with_names("%s", :sequential, [(:name("1"), "a")]))
     == "a name is preferred for argument 1, which no text uses"
 }

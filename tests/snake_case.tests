@@ -1,11 +1,9 @@
-import placeholders { Converted, Key, Reason, Refusal, Style, Translation, convert }
-import ./helpers { texts_of }
+import placeholders { Converted, Key, Reason, Refusal, Style, convert }
+import ./helpers { labeled, sentence, texts_of }
 
 fn in_snake_case(message: Str, take names: List<(Key, Text)> = []) -> Text {
   convert(message, [], :named, :named, Map.of_pairs(names), snake_case: true).message
 }
-
-fn german(text: Str) -> List<Translation> { [Translation { locale: "de", text }] }
 
 fn keys_and_names(converted: Converted) -> List<(Key, Text)> {
   converted.arguments.map(argument => (argument.source, argument.name))
@@ -14,12 +12,13 @@ fn keys_and_names(converted: Converted) -> List<(Key, Text)> {
 test "names are respelled in every text and in the list, but only if that's asked for" {
   message = `{userName} sent {file-count:d} files`
   translation = `{file-count} Dateien von {userName}`
-  converted = convert(message, german(translation), :named, :named, snake_case: true)
+  german = labeled([("de", translation)])
+  converted = convert(message, german, :named, :named, snake_case: true)
   expect texts_of(converted)
     == [`{user_name} sent {file_count:d} files`, `{file_count} Dateien von {user_name}`]
   expect keys_and_names(converted)
     == [(:name("userName"), "user_name"), (:name("file-count"), "file_count")]
-  expect texts_of(convert(message, german(translation), :named, :named)) == [message, translation]
+  expect texts_of(convert(message, german, :named, :named)) == [message, translation]
 }
 
 test "a capital gets an underscore only after a small letter or a digit of ASCII" {
@@ -57,7 +56,7 @@ test "a preferred name isn't found under the new spelling" {
 }
 
 test "a refusal has the source's key and offset" {
-  translations = german(`{aBcD} {fileCount:s}`)
+  translations = labeled([("de", `{aBcD} {fileCount:s}`)])
   expect convert(`{fileCount:d}`, translations, :named, :named, snake_case: true) fails Refusal {
     reason: :type_conflict(:name("fileCount"), :integer, :text),
     locale: "de",
@@ -75,8 +74,8 @@ test "two arguments that would get one spelling are refused, and never merged" {
   other = each(`{user_name}`, `{user-name}`, `{UserName}`)
   reason = Reason.duplicate_name("user_name")
   (message, translations, expected) = each(
-    (`{userName}` + other, german(""), Refusal { reason, offset: 10 }),
-    ("\{userName}", german(other), Refusal { reason, locale: "de", offset: 0 }),
+    (`{userName}` + other, labeled([("de", "")]), Refusal { reason, offset: 10 }),
+    ("\{userName}", labeled([("de", other)]), Refusal { reason, locale: "de", offset: 0 }),
   )
 
   to = each(Style.all)
@@ -95,10 +94,9 @@ test "a preferred name can settle a clash, or cause one" {
 }
 
 test "a clash of two arguments' own names is told where the later one first appears" {
-  translations = german(`Hallo {userName}`)
-    + [Translation { locale: "fr", text: `Salut {UserName}, {UserName}` }]
-  expect convert(`Hi {userName}`, translations, :named, :named, snake_case: true) fails Refusal(why)
-    and "{why}" == `translation fr, at byte 6: two arguments would be named "user_name"`
+  translations = labeled([("de", `Hallo {userName}`), ("fr", `Salut {UserName}, {UserName}`)])
+  expect sentence(() => convert(`Hi {userName}`, translations, :named, :named, snake_case: true))
+    == `translation fr, at byte 6: two arguments would be named "user_name"`
   expect in_snake_case(`{userName} {user_name}`) fails Refusal {
     reason: :duplicate_name("user_name"),
     locale: none,
