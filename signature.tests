@@ -1,5 +1,4 @@
 import ./braces
-import ./percent
 import ./tests/helpers { declare, sentence }
 
 test "the arguments are those declared, in their order, and are named as usual" {
@@ -65,19 +64,19 @@ test "under a declaration, a fault in the preferred names is told with no place"
 }
 
 // Argument 1 is declared first, as text.
-fn retargeted(text: Str, from: Style, takes: DeclaredType) -> Template {
+fn retargeted(text: Str, takes: DeclaredType) -> Template {
   declaration = declare([(:index(1), :text), (:index(0), takes)])
-  source = if from.is_printf { percent.read(text, from) } else { braces.read(text, from) }
-  of(declaration, from, Map(), snake_case: false).retarget(source, :numbered)
+  source = braces.read(text, :numbered)
+  of(declaration, :numbered, Map(), snake_case: false).retarget(source, :numbered)
 }
 
 test "slots are numbered by the declared order" {
-  expect retargeted(`{0} {1} {0}`, :numbered, :float).slots.map(slot => slot.key)
+  expect retargeted(`{0} {1} {0}`, :float).slots.map(slot => slot.key)
     == [:index(1), :index(0), :index(1)]
 }
 
 test "a slot's argument has to be declared" {
-  expect retargeted(`{0} {2}`, :numbered, :text) fails DeclaredRefusal {
+  expect retargeted(`{0} {2}`, :text) fails DeclaredRefusal {
     reason: :undeclared(:index(2)),
     offset: 4,
     ..,
@@ -99,26 +98,10 @@ test "a slot has to be meant for the declared type" {
   for specifier in specifiers.words() {
     text = "a \{0{specifier}}"
     if meant_for.words().has(takes.name) {
-      expect retargeted(text, :numbered, takes).slots.size == 1
+      expect retargeted(text, takes).slots.size == 1
     } else {
-      expect retargeted(text, :numbered, takes) fails DeclaredRefusal { reason, offset: 2, .. }
+      expect retargeted(text, takes) fails DeclaredRefusal { reason, offset: 2, .. }
         and reason == :wrong_type(:index(0), takes)
     }
-  }
-}
-
-test "the declared type sets the length modifier, unless the slot's own also reads that type" {
-  (slots, takes, length) = each(
-    ("%d %ld %lli %qo %jd %zu %tX %c", DeclaredType.integer, ""),
-    ("%hd %hu", DeclaredType.integer, "h"),
-    ("%hhd %hhx", DeclaredType.integer, "hh"),
-    ("%d %hhx %hu %ld %lli %qo %jd %zu %tX", DeclaredType.integer64, "ll"),
-    ("%lc", DeclaredType.integer, "l"),
-    ("%s %ls", DeclaredType.text, ""),
-    ("%f %lf %Lg", DeclaredType.float, ""),
-  )
-
-  for text in slots.words() {
-    expect retargeted(text, :sequential, takes).slots[0].format.length == length
   }
 }

@@ -1,17 +1,7 @@
-import placeholders {
-  DeclaredConverted, DeclaredReason, DeclaredRefusal, Key, Reason, Style, convert_declared,
-}
-import ./helpers { declare, labeled }
-
-fn names_of(converted: DeclaredConverted) -> List<Text> {
-  converted.arguments.map(argument => argument.name)
-}
-
-fn faults_of(converted: DeclaredConverted) -> List<(Size, Text?, Size?, DeclaredReason)> {
-  converted.left_out.map(each => {
-    (each.position, each.refusal.locale, each.refusal.offset, each.refusal.reason)
-  })
-}
+// Tests `convert_declared`. What a declaration means for one subject, such as snake case or length
+// modifiers, is tested in that subject's file.
+import placeholders { DeclaredReason, DeclaredRefusal, Key, Reason, Style, convert_declared }
+import ./helpers { declare, faults_of, labeled, names_of }
 
 test "order is judged against the declaration" {
   message = `{count} files in {folder}`
@@ -88,45 +78,6 @@ test "an untyped slot takes its declared type" {
   expect converted.arguments.map(argument => argument.takes) == [:integer64, :float, :text]
   expect faults_of(converted)
     == [(1, "fr", 0, :wrong_type(:name("size"), :integer64)), (2, "it", 7, :general(:skipped))]
-}
-
-test "the declared type replaces the source's length modifier" {
-  translations = labeled([("de", "%hd von %ld"), ("fr", "%d %c %s")])
-  declaration = declare([(:index(0), :integer64), (:index(1), :integer)])
-  converted =
-    convert_declared("%zu of %lc", translations, :sequential, :numbered_printf, declaration)
-  expect converted.message == "%1$llu of %2$lc"
-  expect converted.translations == labeled([("de", "%1$lld von %2$d")])
-  expect faults_of(converted) == [(1, "fr", 6, :undeclared(:index(2)))]
-}
-
-test "a declared integer keeps its slot's h or hh, between the printf styles" {
-  message = "%02hhx %hd %ld %hd"
-  german = labeled([("de", "%1$d")])
-  declaration = declare([
-    (:index(0), :integer),
-    (:index(1), :integer),
-    (:index(2), :integer),
-    (:index(3), :integer64),
-  ])
-  converted = convert_declared(message, german, :sequential, :numbered_printf, declaration)
-  expect converted.message == "%1$02hhx %2$hd %3$d %4$lld"
-  expect converted.translations == german
-  expect convert_declared(message, german, :sequential, :numbered, declaration).message
-    == `{0:02x} {1:d} {2:d} {3:d}`
-}
-
-test "a text that narrows only one of an argument's slots can be read again" {
-  declaration = declare([(:index(0), :integer)])
-  text = convert_declared("%1$hhx %1$lx", [], :sequential, :numbered_printf, declaration).message
-  expect text == "%1$hhx %1$x"
-  expect convert_declared(text, [], :numbered_printf, :numbered_printf, declaration).message == text
-}
-
-test "length modifiers never conflict, even in one text" {
-  declaration = declare([(:index(0), :integer)])
-  converted = convert_declared("%1$lc U+%1$04lX", [], :sequential, :numbered_printf, declaration)
-  expect converted.message == "%1$lc U+%1$04X"
 }
 
 test "a 64-bit integer isn't a character, whatever the target" {
@@ -220,52 +171,4 @@ test "a fault in the declaration is told first, and then one in the names" {
   names: Map<Key, Text> = Map.of_pairs([(c, "d")])
   expect convert_declared(`{a}`, [], :named, :named, declaration, names) fails DeclaredRefusal(why)
     and why.reason == expected
-}
-
-test "in snake case, every declared argument is respelled, used or not, and keeps its key" {
-  declaration = declare([
-    (:name("folderName"), :text),
-    (:name("fileCount"), :integer64),
-    (:name("spareValue"), :float),
-  ])
-  message = `{fileCount} files in {folderName}`
-  converted = convert_declared(message, [], :named, :numbered_printf, declaration, snake_case: true)
-  expect converted.message == "%2$lld files in %1$s"
-  expect converted.arguments.map(each => each.source) == declaration.map(each => each.source)
-  expect names_of(converted) == ["folder_name", "file_count", "spare_value"]
-  expect names_of(convert_declared(message, [], :named, :numbered_printf, declaration))
-    == ["folderName", "fileCount", "spareValue"]
-}
-
-fn greeting_in_snake_case(translations: [(Str, Str)]) -> DeclaredConverted {
-  declaration = declare([(:name("userName"), :text)])
-  message = `Hello {userName}`
-  convert_declared(message, labeled(translations), :named, :named, declaration, snake_case: true)
-}
-
-test "in snake case, a translation is left out with the source's key and offset" {
-  converted =
-    greeting_in_snake_case([("de", `{userName}, hallo {nickName}`), ("it", `Ciao {userName}`)])
-  expect converted.message == `Hello {user_name}`
-  expect converted.translations == labeled([("it", `Ciao {user_name}`)])
-  expect faults_of(converted) == [(0, "de", 18, :undeclared(:name("nickName")))]
-}
-
-test "in snake case, a slot still has to spell its key as it's declared" {
-  converted = greeting_in_snake_case([("de", `Hallo {user_name}`)])
-  expect faults_of(converted) == [(0, "de", 6, :undeclared(:name("user_name")))]
-}
-
-test "declared keys with one spelling in snake case are refused, until one has a preferred name" {
-  declaration = declare([(:name("userId"), :text), (:name("userID"), :text)])
-  to = each(Style.all)
-  expect convert_declared("", [], :named, to, declaration, snake_case: true) fails DeclaredRefusal {
-    reason: :general(:duplicate_name("user_id")),
-    locale: none,
-    offset: none,
-  }
-
-  names: Map<Key, Text> = Map.of_pairs([(:name("userID"), "oldID")])
-  converted = convert_declared("", [], :named, to, declaration, names, snake_case: true)
-  expect names_of(converted) == ["user_id", "oldID"]
 }

@@ -154,11 +154,3 @@ test "a printf flag that braces lack is kept for printf and refused for braces" 
     ..,
   } and missing == feature
 }
-
-test "a percent sign that wasn't doubled is refused" {
-  expect alone(
-    each("50% off", "50% sure", "50% used", "50% complete", "50% done"),
-    :sequential,
-    :named,
-  ) fails Refusal { reason: :bad_placeholder(_), offset: 2, .. }
-}

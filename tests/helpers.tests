@@ -1,5 +1,8 @@
 // Builds the inputs of a conversion, and picks its results apart.
-import placeholders { Converted, Declared, DeclaredType, Key, Style, Translation, convert }
+import placeholders {
+  Converted, Declared, DeclaredConverted, DeclaredReason, DeclaredType, Key, Style, Translation,
+  convert,
+}
 
 // Each entry is a locale and its text.
 pub fn labeled(texts: [(Str, Str)]) -> List<Translation> {
@@ -31,6 +34,16 @@ pub fn with_names(message: Str, from: Style, take names: List<(Key, Text)>) -> C
 
 pub fn texts_of(converted: Converted) -> List<Text> {
   [converted.message] + converted.translations.map(translation => translation.text)
+}
+
+pub fn names_of(converted: DeclaredConverted) -> List<Text> {
+  converted.arguments.map(argument => argument.name)
+}
+
+pub fn faults_of(converted: DeclaredConverted) -> List<(Size, Text?, Size?, DeclaredReason)> {
+  converted.left_out.map(each => {
+    (each.position, each.refusal.locale, each.refusal.offset, each.refusal.reason)
+  })
 }
 
 // Returns what a call's refusal says.

@@ -54,6 +54,14 @@ test "Python's own formats that resemble a number pattern are kept" {
   expect alone(text, :numbered, :numbered) == text
 }
 
+test "a percent sign that wasn't doubled is refused" {
+  expect alone(
+    each("50% off", "50% sure", "50% used", "50% complete", "50% done"),
+    :sequential,
+    :named,
+  ) fails Refusal { reason: :bad_placeholder(_), offset: 2, .. }
+}
+
 test "a percent sign that wasn't doubled doesn't eat the word after it" {
   expect alone(each("50% discount", "99% des cas"), :sequential, :named) fails Refusal {
     reason: :bad_placeholder("% d"),

@@ -1,5 +1,8 @@
-import placeholders { Converted, Key, Reason, Refusal, Style, convert }
-import ./helpers { labeled, sentence, texts_of }
+import placeholders {
+  Converted, DeclaredConverted, DeclaredRefusal, Key, Reason, Refusal, Style, convert,
+  convert_declared,
+}
+import ./helpers { declare, faults_of, labeled, names_of, sentence, texts_of }
 
 fn in_snake_case(message: Str, take names: List<(Key, Text)> = []) -> Text {
   convert(message, [], :named, :named, Map.of_pairs(names), snake_case: true).message
@@ -110,4 +113,52 @@ test "a clash with a preferred name has no place" {
     locale: none,
     offset: none,
   }
+}
+
+test "in snake case, every declared argument is respelled, used or not, and keeps its key" {
+  declaration = declare([
+    (:name("folderName"), :text),
+    (:name("fileCount"), :integer64),
+    (:name("spareValue"), :float),
+  ])
+  message = `{fileCount} files in {folderName}`
+  converted = convert_declared(message, [], :named, :numbered_printf, declaration, snake_case: true)
+  expect converted.message == "%2$lld files in %1$s"
+  expect converted.arguments.map(each => each.source) == declaration.map(each => each.source)
+  expect names_of(converted) == ["folder_name", "file_count", "spare_value"]
+  expect names_of(convert_declared(message, [], :named, :numbered_printf, declaration))
+    == ["folderName", "fileCount", "spareValue"]
+}
+
+fn greeting_in_snake_case(translations: [(Str, Str)]) -> DeclaredConverted {
+  declaration = declare([(:name("userName"), :text)])
+  message = `Hello {userName}`
+  convert_declared(message, labeled(translations), :named, :named, declaration, snake_case: true)
+}
+
+test "in snake case, a translation is left out with the source's key and offset" {
+  converted =
+    greeting_in_snake_case([("de", `{userName}, hallo {nickName}`), ("it", `Ciao {userName}`)])
+  expect converted.message == `Hello {user_name}`
+  expect converted.translations == labeled([("it", `Ciao {user_name}`)])
+  expect faults_of(converted) == [(0, "de", 18, :undeclared(:name("nickName")))]
+}
+
+test "in snake case, a slot still has to spell its key as it's declared" {
+  converted = greeting_in_snake_case([("de", `Hallo {user_name}`)])
+  expect faults_of(converted) == [(0, "de", 6, :undeclared(:name("user_name")))]
+}
+
+test "declared keys with one spelling in snake case are refused, until one has a preferred name" {
+  declaration = declare([(:name("userId"), :text), (:name("userID"), :text)])
+  to = each(Style.all)
+  expect convert_declared("", [], :named, to, declaration, snake_case: true) fails DeclaredRefusal {
+    reason: :general(:duplicate_name("user_id")),
+    locale: none,
+    offset: none,
+  }
+
+  names: Map<Key, Text> = Map.of_pairs([(:name("userID"), "oldID")])
+  converted = convert_declared("", [], :named, to, declaration, names, snake_case: true)
+  expect names_of(converted) == ["user_id", "oldID"]
 }

@@ -42,29 +42,6 @@ test "texts that disagree about a type are refused" {
   }
 }
 
-test "length modifiers are kept for printf, where they have to agree" {
-  expect alone("%lld %zu %Lf %ls", :sequential, :numbered_printf) == "%1$lld %2$zu %3$Lf %4$ls"
-  expect texts_of(together(["%f", "%lf"], :sequential, :sequential)) == ["%f", "%f"]
-  expect texts_of(together(["%d", "%ld"], :sequential, :numbered)) == [`{0:d}`, `{0:d}`]
-  expect together(["%d", "%ld"], :sequential, each(:sequential, :numbered_printf)) fails Refusal {
-    reason: :length_conflict(:index(0)),
-    locale: "t1",
-    ..,
-  }
-}
-
-test "a wide character isn't a long, though both are written with an l" {
-  expect alone("%1$ld %1$lc", :numbered_printf, :numbered_printf) fails Refusal {
-    reason: :length_conflict(:index(0)),
-    offset: 6,
-    ..,
-  }
-}
-
-test "ll and q are the same length" {
-  expect texts_of(together(["%lld", "%qd"], :sequential, :numbered_printf)) == ["%1$lld", "%1$qd"]
-}
-
 test "a notation that printf lacks is kept for braces and refused for printf" {
   letter = each("b", "%", "n")
   expect alone("\{a:{letter}}", :named, :numbered) == "\{0:{letter}}"
@@ -74,12 +51,11 @@ test "a notation that printf lacks is kept for braces and refused for printf" {
   }
 }
 
-test "an unknown notation or length is refused" {
-  expect alone(
-    each("%p", "%a", "%@", "%hs", "%hf", "%Ld", "%llld", "%l"),
-    :sequential,
-    :named,
-  ) fails Refusal { reason: :bad_placeholder(_), .. }
+test "an unknown notation is refused" {
+  expect alone(each("%p", "%a", "%@"), :sequential, :named) fails Refusal {
+    reason: :bad_placeholder(_),
+    ..,
+  }
 
   expect alone(each(`{0:i}`, `{0:N2}`, `{0:dd}`), :numbered, :named) fails Refusal {
     reason: :bad_placeholder(_),
