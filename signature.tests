@@ -1,5 +1,5 @@
 import ./braces
-import ./tests/helpers { declare, sentence }
+import ./tests/helpers { declare }
 
 test "the arguments are those declared, in their order, and are named as usual" {
   declaration = declare([(:index(7), :float), (:index(0), :integer64)])
@@ -39,28 +39,6 @@ test "the named style has only valid names, and the others only numbers" {
     locale: none,
     offset: none,
   } and reason == :bad_key(key)
-}
-
-test "a fault in the declaration is told with its key and no place" {
-  twice = declare([(:index(1), :text), (:index(1), :text)])
-  expect sentence(() => of(twice, :numbered, Map(), false))
-    == "argument 1 (counting from 0) is declared twice"
-  expect sentence(() => of(declare([(:index(0), :text)]), :named, Map(), false))
-    == "the source style can't have an argument numbered 0"
-  expect sentence(() => of(declare([(:name("x y"), :text)]), :named, Map(), false))
-    == `the source style can't have an argument named "x y"`
-}
-
-test "under a declaration, a fault in the preferred names is told with no place" {
-  (a, b) = (Key.name("a"), Key.name("b"))
-  (declaration, key, name, expected) = each(
-    (declare([(a, :text)]), b, "c", "a name is preferred for argument b, which isn't declared"),
-    (declare([(a, :text)]), a, "1st", `"1st" can't be the name of an argument`),
-    (declare([(a, :text), (b, :text)]), a, "b", `two arguments would be named "b"`),
-  )
-
-  names: Map<Key, Text> = Map.of_pairs([(key, name)])
-  expect sentence(() => of(declaration, :named, names, false)) == expected
 }
 
 // Argument 1 is declared first, as text.

@@ -1,5 +1,5 @@
 import placeholders { Refusal }
-import ./helpers { alone, sentence, texts_of, together }
+import ./helpers { alone, texts_of, together }
 
 test "a name has the same number in every translation" {
   converted = together([`{user} sent {file}`, `{file} von {user}, {user}`], :named, :numbered)
@@ -62,9 +62,4 @@ test "a placeholder of another style or dialect is refused" {
     :named,
     :named,
   ) fails Refusal { reason: :bad_placeholder(_), .. }
-}
-
-test "a refusal says which translation is at fault, and where" {
-  expect sentence(() => together([`{0}`, `{0}`, `Hi {name}`], :numbered, :named))
-    == `translation t2, at byte 3: "{name}" isn't a supported placeholder in the source style`
 }

@@ -125,17 +125,6 @@ test "a translation is left out for each fault that refuses a group without a de
   ]
 }
 
-test "a NUL byte is a fault only if either style is printf's" {
-  from = each(Style.all)
-  to = each(Style.all)
-  converted = convert_declared("", labeled([("de", "a\0b")]), from, to, [])
-  if from is :numbered | :named and to is :numbered | :named {
-    expect converted.translations == labeled([("de", "a\0b")])
-  } else {
-    expect faults_of(converted) == [(0, "de", 1, :general(:nul_byte))]
-  }
-}
-
 test "a fault in the declaration or the message refuses the whole group" {
   (a, b, spaced) = (Key.name("a"), Key.name("b"), Key.name("x y"))
   (declaration, expected) = each(

@@ -1,3 +1,4 @@
+// Tests the sentences that refusals print as.
 import placeholders { DeclaredReason, DeclaredRefusal, Key, Refusal, convert_declared }
 import ./helpers { declare, labeled, sentence, together, with_names }
 
@@ -24,6 +25,11 @@ test "a fault in a text is told with that text and the byte where it is" {
     == "translation t1, at byte 3: the target style has no equivalent of this precision on an integer"
 }
 
+test "a refusal says which translation is at fault, and where" {
+  expect sentence(() => together([`{0}`, `{0}`, `Hi {name}`], :numbered, :named))
+    == `translation t2, at byte 3: "{name}" isn't a supported placeholder in the source style`
+}
+
 test "a fault in the preferred names is told with no place" {
   expect sentence(() => with_names("%s", :sequential, [(:index(1), "a")]))
     == "a name is preferred for argument 1 (counting from 0), which no text uses"
@@ -31,6 +37,28 @@ test "a fault in the preferred names is told with no place" {
     == `"a b" can't be the name of an argument`
   expect sentence(() => with_names("%s %s", :sequential, [(:index(0), "arg1")]))
     == `two arguments would be named "arg1"`
+}
+
+test "a fault in the declaration is told with its key and no place" {
+  twice = declare([(:index(1), :text), (:index(1), :text)])
+  expect sentence(() => convert_declared("", [], :numbered, :named, twice))
+    == "argument 1 (counting from 0) is declared twice"
+  expect sentence(() => convert_declared("", [], :named, :named, declare([(:index(0), :text)])))
+    == "the source style can't have an argument numbered 0"
+  expect sentence(() => convert_declared("", [], :named, :named, declare([(:name("x y"), :text)])))
+    == `the source style can't have an argument named "x y"`
+}
+
+test "under a declaration, a fault in the preferred names is told with no place" {
+  (a, b) = (Key.name("a"), Key.name("b"))
+  (declaration, key, name, expected) = each(
+    (declare([(a, :text)]), b, "c", "a name is preferred for argument b, which isn't declared"),
+    (declare([(a, :text)]), a, "1st", `"1st" can't be the name of an argument`),
+    (declare([(a, :text), (b, :text)]), a, "b", `two arguments would be named "b"`),
+  )
+
+  names: Map<Key, Text> = Map.of_pairs([(key, name)])
+  expect sentence(() => convert_declared("", [], :named, :named, declaration, names)) == expected
 }
 
 test "an argument's number is said to count from 0, since printf's own count from 1" {
