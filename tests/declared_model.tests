@@ -1,10 +1,14 @@
-// Generates groups with a declaration. Each text has to print what it did, or be left out for a
-// fault that it really has. The model judges one text at a time, and never sees the others.
+// The model of `convert_declared`. Each generated text has to print what it did, or be left out for
+// a fault that it really has. The model judges one text at a time, and never sees the others.
 import placeholders {
   Declared, DeclaredReason, DeclaredRefusal, DeclaredType, Key, Style, Translation,
   convert_declared,
 }
-import ./model { Draft, Index, Kind, Shape, Source, is_printf, source_key, source_text }
+import ./generator {
+  Draft, Index, Shape, Source, bare, every_text, indexes_in, is_printf, jumble, default_name,
+  source_key, source_of, source_text,
+}
+import ./meaning { Kind, is_meant_for, printed, value_of }
 
 // The declaration is in the Map's order.
 data Setting {
@@ -27,7 +31,7 @@ fn Setting.faults(self, source: Source) -> List<(Size, DeclaredReason)> {
     :slot(index, shape) = piece else continue
     before = Source { ..source, pieces: source.pieces[..at] }
     after = Source { ..source, pieces: source.pieces[at + 1..] }
-    for reason in @slot_faults(index, shape, model.indexes_in(before), model.indexes_in(after)) {
+    for reason in @slot_faults(index, shape, indexes_in(before), indexes_in(after)) {
       faults.push((source_text(before, @from).size, reason))
     }
   }
@@ -46,7 +50,7 @@ fn Setting.slot_faults(
   key = source_key(index, @from)
   takes = @declared.get(index) else return [:undeclared(key)]
   var reasons = List<DeclaredReason>()
-  if not model.is_meant_for(shape, @from, kind_of(takes)) { reasons.push(:wrong_type(key, takes)) }
+  if not is_meant_for(shape, @from, kind_of(takes)) { reasons.push(:wrong_type(key, takes)) }
   if shape == :native and is_printf(@from) != is_printf(@to) {
     reasons.push(
       :general(:no_equivalent(if is_printf(@from) { :minimum_digits } else { :padding }))
@@ -66,7 +70,7 @@ fn Setting.slot_faults(
   reasons
 }
 
-fn Setting.name(self, index: Index) -> Text { model.default_name(index, @from, @snake_case) }
+fn Setting.name(self, index: Index) -> Text { default_name(index, @from, @snake_case) }
 
 fn Setting.shared_name(self) -> Text? {
   names = @declared.map((index, _) => @name(index))
@@ -75,17 +79,15 @@ fn Setting.shared_name(self) -> Text? {
 
 fn Setting.check_text(self, source: Source, text: Str) {
   expect @faults(source).is_empty()
-  values =
-    Map.of_pairs(@declared.map((index, takes) => (index, model.value_of(index, kind_of(takes)))))
+  values = Map.of_pairs(@declared.map((index, takes) => (index, value_of(index, kind_of(takes)))))
   passed = List.filled_by(values.size, at => {
     (if @to == :named { @name(values.keys()[at]) } else { "{at}" }, values.values()[at])
   })
 
-  expect model.printed(text, @to, passed) == model.meaning(source.pieces, @from, values)
+  expect printed(text, @to, passed) == meaning.of(source.pieces, @from, values)
 
   // No literal has an "l" or an "h", so any in the text are length modifiers.
-  long_slots =
-    model.indexes_in(source).count(index => @declared.get(index) == DeclaredType.integer64)
+  long_slots = indexes_in(source).count(index => @declared.get(index) == DeclaredType.integer64)
   expect text.count("l") == if is_printf(@to) { 2 * long_slots } else { 0 }
   narrowing = source.pieces.sum(piece => match piece {
     :slot(index, shape) if @declared.get(index) == DeclaredType.integer =>
@@ -158,20 +160,18 @@ test "each text prints what it did, or has the fault that it's left out or refus
   translations: List<Draft>,
   setting: Setting,
 ) {
-  sources =
-    translations.map(model.source_of).flat_map(source => [source, setting.without_faults(source)])
-  setting.check(model.source_of(message), sources)
-  setting.check(setting.without_faults(model.source_of(message)), sources)
+  sources = translations.map(source_of).flat_map(source => [source, setting.without_faults(source)])
+  setting.check(source_of(message), sources)
+  setting.check(setting.without_faults(source_of(message)), sources)
 }
 
 test "so does every text with up to three slots, under every order of up to three arguments" {
   from = each(Style.all)
   to = each(Style.all)
-  texts = model.every_text([:slot(0, :plain), :slot(1, :plain), :slot(2, :plain)], 3)
-  sources = texts.flat_map(pieces => [Source { pieces }, model.bare(pieces)])
+  texts = every_text([:slot(0, :plain), :slot(1, :plain), :slot(2, :plain)], 3)
+  sources = texts.flat_map(pieces => [Source { pieces }, bare(pieces)])
   for order in texts {
-    declared =
-      Map.of(model.indexes_in(Source { pieces: order }), index => (index, DeclaredType.text))
+    declared = Map.of(indexes_in(Source { pieces: order }), index => (index, DeclaredType.text))
     setting = Setting { declared, from, to }
     setting.check(Source { pieces: [] }, sources)
     for message in sources { setting.check(message, []) }
@@ -185,8 +185,6 @@ test "so does every shape, under every declared type" {
   for message in sources { setting.check(message, sources) }
 }
 
-const symbols = "%%%\{\{}}::$.012<^=+- #',_sdxfcln·\0".char_list()
-
 test "any translation is converted or left out just as it would be as the message" (
   picks: List<List<u8>>,
   noise: Text,
@@ -194,8 +192,7 @@ test "any translation is converted or left out just as it would be as the messag
 ) {
   Setting { declared, from, to, .. } = setting
   declaration = declared.map((index, takes) => Declared { source: source_key(index, from), takes })
-  texts =
-    picks.map(bytes => bytes.map(pick => "{symbols[Int(pick) % symbols.size]}").join("")) + [noise]
+  texts = picks.map(bytes => jumble(bytes)) + [noise]
   group = convert_declared(
     "",
     texts.map(text => Translation { locale: "de", text }),

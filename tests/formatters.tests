@@ -1,5 +1,5 @@
-// Small models of the two formatters, for the formats that tests/model.tests generates. Nothing
-// here uses the package's own readers or writers.
+// Small models of the two formatters, for the formats in generator.tests. Nothing here uses the
+// package's own readers or writers.
 import printf
 
 pub type Value = text(Text) | integer(Int) | float(F64)

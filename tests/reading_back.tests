@@ -1,6 +1,9 @@
 // The package has to read every text that it writes, though it refuses some that a formatter takes.
-import placeholders { DeclaredReason, DeclaredRefusal, DeclaredType, Style, convert_declared }
+import placeholders {
+  DeclaredReason, DeclaredRefusal, DeclaredType, Style, convert, convert_declared,
+}
 import ./helpers { alone, declare }
+import ./generator { jumble }
 
 // Every way to take one choice from each part, in order.
 fn combinations(parts: [List<Text>]) -> List<Text> {
@@ -68,5 +71,18 @@ test "a slot loses its number for the sequential style, unless it then couldn't 
       expect converted(slot, from, :sequential, declared) fails DeclaredRefusal { reason, .. }
         and reason == DeclaredReason.general(:no_equivalent(:sign))
     }
+  }
+}
+
+test "any text is refused or converted, and what's converted can be read again" (
+  picks: List<u8>,
+  noise: Text,
+  from: Style,
+  to: Style,
+) {
+  // One NUL byte would refuse the whole text for printf, so it's also tried without them.
+  for text in [jumble(picks), jumble(picks).replace("\0", ""), noise] {
+    converted = convert(text, [], from, to) catch _ { continue }
+    expect convert(converted.message, [], to, to).message == converted.message
   }
 }

@@ -1,36 +1,12 @@
-// Generates groups, and checks what their converted texts print. Nothing here uses the package's
-// own readers or writers.
+// The model of `convert`. A generated group has to print what it did, or be refused for its first
+// fault. Nothing here uses the package's own readers or writers.
 import placeholders { ArgumentType, Converted, Key, Reason, Refusal, Style, Translation, convert }
-import ./formatters { Value }
-import ./helpers { texts_of }
-
-pub type Index = Int where 0 <= it < 4
-pub type Piece = slot(Index, Shape) | percent | open | close | letter | digit | dollar | accent
-
-// A slot's format in each kind of source. The two in a row needn't mean the same.
-pub table Shape | in_printf: Str | in_braces: Str {
-  plain         | "s"            | ""
-  wide          | "6s"           | "6"
-  aligned       | "-6s"          | ">6"
-  cut           | "6.2s"         | ".2"
-  text          | ".12s"         | "s"
-  integer       | "d"            | "d"
-  left          | "-5d"          | "<5d"
-  zeros         | "05d"          | "05"
-  signed        | "+d"           | "+"
-  hex           | "12x"          | "12x"
-  long          | "ld"           | "+05.3"
-  short         | "hd"           | "3d"
-  byte          | "02hhx"        | "02x"
-  float         | "f"            | "f"
-  money         | "8.2f"         | "8.2f"
-  native        | ".3d"          | "^7"  // The other formatter has no equivalent of these.
+import ./generator {
+  Draft, Index, Piece, Shape, Source, bare, every_text, indexes_in, is_printf, default_name,
+  source_key, source_of, source_text,
 }
-
-pub type Kind = text | integer | float
-
-// A text that's bare leaves out its numbers, as in "%s" and "{}", if its style can.
-pub data Source { pieces: List<Piece>, is_bare: Bool = false }
+import ./helpers { texts_of }
+import ./meaning { Kind, is_meant_for, printed, value_of }
 
 // Two of these are an argument's own or default name, and the last isn't a name.
 table Name | spelling: Str {
@@ -50,82 +26,6 @@ data Case {
   snake_case: Bool = false,
 }
 
-// The first and the last have one spelling in snake case.
-const names = ["d", "cC", "b-B", "D"]
-const snake_case_names = ["d", "c_c", "b_b", "d"]
-
-table literal(piece: Piece) -> Str {
-  :slot(_, _) => ""
-  :percent    => "%"
-  :open       => `{`
-  :close      => `}`
-  :letter     => "s"
-  :digit      => "1"
-  :dollar     => "$"
-  :accent     => "é"
-}
-
-pub fn is_printf(style: Style) -> Bool { style is :sequential | :numbered_printf }
-
-fn placeholder(label: Str, shape: Shape, style: Style) -> Text {
-  if is_printf(style) { return "%{label}{shape.in_printf}" }
-  if shape == :plain { "\{{label}}" } else { "\{{label}:{shape.in_braces}}" }
-}
-
-fn label_of(index: Index, is_bare: Bool, style: Style) -> Text {
-  if style == :named { return names[index] }
-  if is_bare { "" } else if is_printf(style) { "{index + 1}$" } else { "{index}" }
-}
-
-pub fn source_text(source: Source, style: Style) -> Text {
-  source.pieces
-    .map(piece => match piece {
-      :slot(index, shape) => placeholder(label_of(index, source.is_bare, style), shape, style)
-      :percent if is_printf(style) => "%%"
-      :open | :close if not is_printf(style) => literal(piece).repeat(2)
-      else => "{literal(piece)}"
-    })
-    .join("")
-}
-
-// A bare text's slots count from 0, so this renumbers them, and drops any that run out of indexes.
-pub fn bare(pieces: [Piece]) -> Source {
-  var counted = List<Piece>(), next = 0
-  for piece in pieces {
-    :slot(_, shape) = piece else {
-      counted.push(piece)
-      continue
-    }
-
-    index = Index.of(next) else continue
-    counted.push(:slot(index, shape))
-    next += 1
-  }
-
-  Source { pieces: counted, is_bare: true }
-}
-
-pub fn source_key(index: Index, style: Style) -> Key {
-  if style == :named { :name(names[index]) } else { :index(index) }
-}
-
-pub fn default_name(index: Index, style: Style, snake_case: Bool) -> Text {
-  if style != :named { return "arg{index}" }
-  if snake_case { snake_case_names[index] } else { names[index] }
-}
-
-pub fn is_meant_for(shape: Shape, style: Style, kind: Kind) -> Bool {
-  specifier = if is_printf(style) { shape.in_printf } else { shape.in_braces }
-  match (specifier.bytes.last() else 0, kind) {
-    ('s', _) => kind == :text
-    ('d' | 'x', _) => kind == :integer
-    ('f', _) => kind == :float
-    (_, :text) => not specifier.starts_with("+") and not specifier.starts_with("0")
-    (_, :integer) => not specifier.has('.')
-    (_, :float) => true
-  }
-}
-
 table kinds_of(takes: ArgumentType) -> List<Kind> {
   :anything      => [:text, :integer, :float]
   :number        => [:integer, :float]
@@ -133,38 +33,6 @@ table kinds_of(takes: ArgumentType) -> List<Kind> {
   :text          => [:text]
   :integer       => [:integer]
   :float         => [:float]
-}
-
-// The value that callers pass for an argument shows which one it is, even when it's cut short.
-pub fn value_of(index: Index, kind: Kind) -> Value {
-  match kind {
-    :text => :text("<{index}>")
-    :integer => :integer(40 + index)
-    :float => :float(F64(index) + 0.5)
-  }
-}
-
-// What a source text prints, worked out a piece at a time.
-pub fn meaning(pieces: [Piece], style: Style, values: Map<Index, Value>) -> Text {
-  pieces
-    .map(piece => {
-      :slot(index, shape) = piece else return "{literal(piece)}"
-      value = values.get(index) else panic("every slot has a value")
-      printed(placeholder("", shape, style), style, [("", value)])
-    })
-    .join("")
-}
-
-pub fn printed(text: Str, style: Style, passed: [(Text, Value)]) -> Text {
-  if is_printf(style) {
-    return formatters.by_printf(text, passed.map(each => each.1))
-  }
-
-  formatters.by_braces(text, Map.of_pairs(copy passed))
-}
-
-pub fn indexes_in(source: Source) -> List<Index> {
-  source.pieces.filter_map(piece => if piece is :slot(index, _) { some(index) } else { none })
 }
 
 fn Case.order(self) -> List<Index> {
@@ -318,7 +186,7 @@ fn Case.check(self) {
     })
 
     for at, text in texts_of(converted) {
-      expect printed(text, @to, passed) == meaning(@texts[at].pieces, @from, values)
+      expect printed(text, @to, passed) == meaning.of(@texts[at].pieces, @from, values)
     }
   }
 }
@@ -342,15 +210,6 @@ fn Case.without_conflicts(self) -> Case {
   case
 }
 
-pub type Draft = numbered(List<Piece>) | bare(List<Piece>)
-
-pub fn source_of(draft: Draft) -> Source {
-  match draft {
-    :numbered(pieces) => Source { pieces }
-    :bare(pieces) => bare(pieces)
-  }
-}
-
 test "a group prints what it did, or is refused for its first fault" (
   message: Draft,
   translations: List<Draft>,
@@ -364,16 +223,6 @@ test "a group prints what it did, or is refused for its first fault" (
     case.check()
     case.without_conflicts().check()
   }
-}
-
-pub fn every_text(pieces: [Piece], max_size: Int) -> List<List<Piece>> {
-  var texts: List<List<Piece>> = [[]]
-  if max_size == 0 { return texts }
-  for rest in every_text(pieces, max_size - 1) {
-    for piece in pieces { texts.push([piece] + rest) }
-  }
-
-  texts
 }
 
 test "so does every pair of texts with up to three slots" {
@@ -439,20 +288,5 @@ test "so does every pair of texts whose own names may clash, with a preferred na
       texts = [Source { pieces: message }, Source { pieces: translation }]
       Case { texts, from: :named, to, preferred, snake_case: true }.check()
     }
-  }
-}
-
-const symbols = "%%%\{\{}}::$.012<^=+- #',_sdxfcln·".char_list()
-
-test "any text is refused or converted, and what's converted can be read again" (
-  picks: List<u8>,
-  noise: Text,
-  from: Style,
-  to: Style,
-) {
-  likely = picks.map(pick => "{symbols[Int(pick) % symbols.size]}").join("")
-  for text in [likely, noise] {
-    converted = convert(text, [], from, to) catch _ { continue }
-    expect convert(converted.message, [], to, to).message == converted.message
   }
 }
