@@ -225,7 +225,7 @@ test "a group prints what it did, or is refused for its first fault" (
   }
 }
 
-test "so does every pair of texts with up to three slots" {
+test "convert agrees with its model on every pair of texts with up to three slots" {
   from = each(Style.all)
   to = each(Style.all)
   texts = every_text([:slot(0, :plain), :slot(1, :plain), :slot(2, :plain)], 3)
@@ -237,7 +237,7 @@ test "so does every pair of texts with up to three slots" {
   }
 }
 
-test "so does every pair of shapes for one argument, in one text or in two" {
+test "convert agrees with its model on every two shapes for an argument, in one text or in two" {
   from = each(Style.all)
   to = each(Style.all)
   for first in Shape.all {
@@ -249,7 +249,7 @@ test "so does every pair of shapes for one argument, in one text or in two" {
   }
 }
 
-test "so does every short mix of braces, percent signs and a slot" {
+test "convert agrees with its model on every short mix of braces, percent signs and a slot" {
   from = each(Style.all)
   to = each(Style.all)
   for message in every_text([:slot(0, :plain), :percent, :open, :close, :letter, :digit], 4) {
@@ -258,7 +258,7 @@ test "so does every short mix of braces, percent signs and a slot" {
   }
 }
 
-test "so does every choice of names for two arguments and one that's unused" {
+test "convert agrees with its model on every choice of names for two arguments and an unused one" {
   from = each(Style.all)
   to = each(Style.all)
   texts = [bare([:slot(0, :plain), :slot(1, :plain)]), Source { pieces: [:slot(0, :plain)] }]
@@ -277,7 +277,7 @@ test "so does every choice of names for two arguments and one that's unused" {
   }
 }
 
-test "so does every pair of texts whose own names may clash, with a preferred name or none" {
+test "convert agrees with its model on own names that may clash, with a preferred name or none" {
   to = each(Style.all)
   choice: (Index, Name)? = each(none, (0, :own), (0, :user), (1, :own), (3, :own), (3, :user))
   var preferred = Map<Index, Name>()

@@ -155,7 +155,7 @@ fn Setting.without_faults(self, source: Source) -> Source {
   kept
 }
 
-test "each text prints what it did, or has the fault that it's left out or refused for" (
+test "under a declaration, each text prints what it did, or has the fault that's reported" (
   message: Draft,
   translations: List<Draft>,
   setting: Setting,
@@ -165,7 +165,7 @@ test "each text prints what it did, or has the fault that it's left out or refus
   setting.check(setting.without_faults(source_of(message)), sources)
 }
 
-test "so does every text with up to three slots, under every order of up to three arguments" {
+test "convert_declared agrees with its model on up to three slots, under every declared order" {
   from = each(Style.all)
   to = each(Style.all)
   texts = every_text([:slot(0, :plain), :slot(1, :plain), :slot(2, :plain)], 3)
@@ -178,7 +178,7 @@ test "so does every text with up to three slots, under every order of up to thre
   }
 }
 
-test "so does every shape, under every declared type" {
+test "convert_declared agrees with its model on every shape, under every declared type" {
   declared: Map<Index, DeclaredType> = Map.of_pairs([(0, each(DeclaredType.all))])
   setting = Setting { declared, from: each(Style.all), to: each(Style.all) }
   sources = Shape.all.map(shape => Source { pieces: [:accent, :percent, :slot(0, shape), :close] })

@@ -45,7 +45,7 @@ test "printf's slots can share an argument exactly when they're for one C type, 
   }
 }
 
-test "any other length modifier is refused" {
+test "a length modifier that C doesn't define for its letter is refused" {
   length = each("hh", "h", "l", "ll", "q", "j", "z", "t", "L", "hl", "lll", "LL")
   for letter in "scdiuoxXfFeEgG".chars {
     if type_of("{length}{letter}") is not none { continue }
@@ -68,7 +68,7 @@ test "a length modifier can follow a flag, a width and a precision" {
     == "%1$-8.2Lf %2$+5.3lld %3$02hhx %4$6.2ls"
 }
 
-test "length modifiers are kept for printf, where they have to agree" {
+test "without a declaration, length modifiers are kept for printf, where they have to agree" {
   expect alone("%lld %zu %Lf %ls", :sequential, :numbered_printf) == "%1$lld %2$zu %3$Lf %4$ls"
   expect texts_of(together(["%f", "%lf"], :sequential, :sequential)) == ["%f", "%f"]
   expect texts_of(together(["%d", "%ld"], :sequential, :numbered)) == [`{0:d}`, `{0:d}`]
@@ -141,7 +141,7 @@ test "a text that narrows only one of an argument's slots can be read again" {
   expect convert_declared(text, [], :numbered_printf, :numbered_printf, declaration).message == text
 }
 
-test "length modifiers never conflict, even in one text" {
+test "under a declaration, length modifiers never conflict, even in one text" {
   declaration = declare([(:index(0), :integer)])
   converted = convert_declared("%1$lc U+%1$04lX", [], :sequential, :numbered_printf, declaration)
   expect converted.message == "%1$lc U+%1$04X"

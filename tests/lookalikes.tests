@@ -38,7 +38,7 @@ test "another platform's number pattern is refused, whatever the target" {
 }
 
 // .NET, Java and spreadsheets draw a number, with "0" for a digit and "#" for an optional one.
-test "so is every pattern of a whole part, a fraction and a percent sign" {
+test "every number pattern of a whole part, a fraction and a percent sign is refused" {
   whole = each("0", "00", "00000", "#", "##", "#0", "0,000", "#,###", "#,##0", "0,", "#,", "0,,")
   (label, from) = each(("0", Style.numbered), ("", Style.numbered), ("n", Style.named))
   for fraction in ["", ".", ".0", ".00", ".000000", ".#", ".##", ".0#"] {
@@ -72,7 +72,7 @@ test "a percent sign that wasn't doubled doesn't eat the word after it" {
   expect alone("50%% discount", :sequential, :named) == "50% discount"
 }
 
-test "a translation that forgot to double one is left out, though an integer is declared" {
+test "a translation with an undoubled percent sign is left out, though an integer is declared" {
   translations = labeled([("en-GB", "100% done"), ("de", "%d %% erledigt")])
   declaration = declare([(:index(0), :integer)])
   converted = convert_declared("%d%% done", translations, :sequential, :named, declaration)
@@ -100,7 +100,7 @@ test "the space flag is read where it can't be taken for a space before a word" 
   expect alone("%1$ d", :numbered_printf, :numbered) == `{0: d}`
 }
 
-test "the sequential style never writes a slot that would be taken for one" {
+test "the sequential style never writes a slot that would be taken for an undoubled percent sign" {
   expect alone(`{0: d}`, :numbered, :numbered_printf) == "%1$ d"
   expect alone(`{0: d}`, :numbered, :sequential) fails Refusal {
     reason: :no_equivalent(:sign),

@@ -84,7 +84,9 @@ fn blamed(reason: DeclaredReason) -> Key? {
   }
 }
 
-test "so is the number in any refusal, and nothing else is" (refusal: DeclaredRefusal) {
+test "a refusal says that it counts from 0 just when it blames a numbered argument" (
+  refusal: DeclaredRefusal,
+) {
   DeclaredRefusal { reason, locale, offset } = refusal
   var sentences: List<Text> = ["{refusal}"]
   if reason is :general(general) {

@@ -12,7 +12,7 @@ fn keys_and_names(converted: Converted) -> List<(Key, Text)> {
   converted.arguments.map(argument => (argument.source, argument.name))
 }
 
-test "names are respelled in every text and in the list, but only if that's asked for" {
+test "snake case respells names in every text and in the list, but only if it's asked for" {
   message = `{userName} sent {file-count:d} files`
   translation = `{file-count} Dateien von {userName}`
   german = labeled([("de", translation)])
@@ -24,7 +24,7 @@ test "names are respelled in every text and in the list, but only if that's aske
   expect texts_of(convert(message, german, :named, :named)) == [message, translation]
 }
 
-test "a capital gets an underscore only after a small letter or a digit of ASCII" {
+test "in snake case, a capital gets an underscore only after a small letter or a digit of ASCII" {
   expect in_snake_case(
     `{userID} {HTMLBody} {line2Text} {Top-Score} {_Total} {größeMax} {Ärger} {caféName}`
   ) == `{user_id} {htmlbody} {line2_text} {top_score} {_total} {größe_max} {Ärger} {caféname}`
@@ -32,12 +32,12 @@ test "a capital gets an underscore only after a small letter or a digit of ASCII
   expect in_snake_case("\{cafe\u{301}Name}") == "\{cafe\u{301}name}"
 }
 
-test "literal text and formats aren't respelled" {
+test "in snake case, literal text and formats aren't respelled" {
   expect in_snake_case(`Re-Send {{userName}} {errorCode:-<8X} 5%`)
     == `Re-Send {{userName}} {error_code:-<8X} 5%`
 }
 
-test "preferred and default names aren't respelled" {
+test "in snake case, preferred and default names aren't respelled" {
   expect in_snake_case(`{userName} has {itemCount}`, [(:name("userName"), "FullName")])
     == `{FullName} has {item_count}`
 
@@ -46,19 +46,19 @@ test "preferred and default names aren't respelled" {
     == `{arg0} has {fileCount:d}`
 }
 
-test "the list has the new spelling whatever the target is" {
+test "in snake case, the list has the new spelling whatever the target is" {
   converted = convert(`{userName}`, [], :named, each(Style.all), snake_case: true)
   expect keys_and_names(converted) == [(:name("userName"), "user_name")]
 }
 
-test "a preferred name isn't found under the new spelling" {
+test "in snake case, a preferred name isn't found under the new spelling" {
   expect in_snake_case(`{userName}`, [(:name("user_name"), "user")]) fails Refusal {
     reason: :unknown_argument(:name("user_name")),
     ..,
   }
 }
 
-test "a refusal has the source's key and offset" {
+test "in snake case, a refusal has the source's key and offset" {
   translations = labeled([("de", `{aBcD} {fileCount:s}`)])
   expect convert(`{fileCount:d}`, translations, :named, :named, snake_case: true) fails Refusal {
     reason: :type_conflict(:name("fileCount"), :integer, :text),
@@ -73,7 +73,7 @@ test "a refusal has the source's key and offset" {
   }
 }
 
-test "two arguments that would get one spelling are refused, and never merged" {
+test "two arguments that would get one spelling in snake case are refused, and never merged" {
   other = each(`{user_name}`, `{user-name}`, `{UserName}`)
   reason = Reason.duplicate_name("user_name")
   (message, translations, expected) = each(
@@ -86,7 +86,7 @@ test "two arguments that would get one spelling are refused, and never merged" {
     and refusal == expected
 }
 
-test "a preferred name can settle a clash, or cause one" {
+test "a preferred name can settle a clash in snake case, or cause one" {
   expect in_snake_case(`{userName} {user_name}`, [(:name("userName"), "userName")])
     == `{userName} {user_name}`
   expect in_snake_case(`{userName} {b}`, [(:name("b"), "userName")]) == `{user_name} {userName}`
@@ -107,7 +107,7 @@ test "a clash of two arguments' own names is told where the later one first appe
   }
 }
 
-test "a clash with a preferred name has no place" {
+test "a clash with a preferred name is refused with no locale or offset" {
   expect in_snake_case(`{a} {b}`, [(:name("a"), "b")]) fails Refusal {
     reason: :duplicate_name("b"),
     locale: none,
