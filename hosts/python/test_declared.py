@@ -2,12 +2,12 @@
 import itertools
 import unittest
 
+from formatters import (
+    PRINTF_STYLES, VALUES, brace_templates, c_format, is_defined_by_c, printf_templates, values_for,
+)
 from stet_placeholders import (
     Declared, DeclaredReason, DeclaredRefusal, DeclaredType, Key, Style, Translation,
     convert_declared,
-)
-from test_formatters import (
-    PRINTF_STYLES, VALUES, brace_templates, c_format, is_defined_by_c, printf_templates, values_for,
 )
 
 # These print wrongly if a slot reads only 32 bits.
