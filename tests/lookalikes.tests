@@ -1,6 +1,8 @@
 // Texts that a formatter would take, though their authors meant something else.
-import placeholders { DeclaredRefusal, DeclaredType, Key, Reason, Refusal, Style, convert_declared }
-import ./helpers { alone, declare, labeled }
+import placeholders {
+  DeclaredRefusal, DeclaredType, Key, Reason, Refusal, Style, convert, convert_declared,
+}
+import ./helpers { alone, declare, labeled, texts_of }
 
 // Without a declaration the text refuses its group, and under any it's left out.
 fn expect_unsupported(text: Str, from: Style, placeholder: Str, offset: Size) {
@@ -107,6 +109,18 @@ test "the sequential style never writes a slot that would be taken for an undoub
     locale: none,
     offset: 0,
   }
+}
+
+test "an untyped slot with the space flag can be sequential only if it's for a float" {
+  expect alone(`{0: }`, :numbered, :sequential) fails Refusal {
+    reason: :no_equivalent(:sign),
+    locale: none,
+    offset: 0,
+  }
+
+  converted = convert(`{0: }`, labeled([("de", `{0:.1f}`)]), :numbered, :sequential)
+  expect texts_of(converted) == ["% .15g", "%.1f"]
+  expect converted.arguments.map(argument => argument.takes) == [:float]
 }
 
 test "the lookalikes that README.md warns of are read as their own formatter reads them" {

@@ -1,10 +1,10 @@
-import placeholders { Key, Reason, Refusal, Style, Translation, convert }
-import ./helpers { texts_of, with_names }
+import placeholders { Key, Reason, Refusal, Style, convert }
+import ./helpers { labeled, texts_of, with_names }
 
 test "a preferred name follows its argument into a reordered translation" {
   names: Map<Key, Text> = Map.of_pairs([(:index(1), "file"), (:index(0), "user")])
-  german = Translation { locale: "de", text: "%2$s von %1$s" }
-  converted = convert("%s sent %s", [german], :sequential, :named, names)
+  german = labeled([("de", "%2$s von %1$s")])
+  converted = convert("%s sent %s", german, :sequential, :named, names)
   expect texts_of(converted) == [`{user} sent {file}`, `{file} von {user}`]
 }
 
@@ -17,6 +17,11 @@ test "two arguments can swap names" {
   converted = with_names(`{a} {b}`, :named, [(:name("a"), "b"), (:name("b"), "a")])
   expect converted.message == `{b} {a}`
   expect converted.arguments[0].source == :name("a")
+}
+
+test "two arguments can swap their default names" {
+  expect with_names("%s %s", :sequential, [(:index(0), "arg1"), (:index(1), "arg0")]).message
+    == `{arg1} {arg0}`
 }
 
 test "two arguments never get one name" {

@@ -115,6 +115,14 @@ test "a clash with a preferred name is refused with no locale or offset" {
   }
 }
 
+test "of several clashes of names, the first in the list is told, whether or not it has a place" {
+  names: List<(Key, Text)> = [(:name("x"), "y")]
+  expect sentence(() => in_snake_case(`{x} {y} {aB} {a_b}`, names))
+    == `two arguments would be named "y"`
+  expect sentence(() => in_snake_case(`{aB} {a_b} {x} {y}`, names))
+    == `the message, at byte 5: two arguments would be named "a_b"`
+}
+
 test "in snake case, every declared argument is respelled, used or not, and keeps its key" {
   declaration = declare([
     (:name("folderName"), :text),
