@@ -2,11 +2,11 @@
 part proofs/braces
 
 import scan { Scanner }
-import ./common
 import ./formats { Align, Format, Notation, Sign }
 import ./names
 import ./outline
 import ./refusal { Feature, Refusal }
+import ./simple
 import ./specifiers { Pieces, eaten }
 import ./template { Key, Slot, Style, Template }
 
@@ -20,7 +20,7 @@ pub fn read(text: Str, style: Style) -> Template fails Refusal {
   }
 
   claim if succeeds { outline.narrows_as(text, style, result) }
-  claim if common.is_text(text, style) { succeeds }
+  claim if simple.is_text(text, style) { succeeds }
 
   var scanner = scan.new(text), slots = List<Slot>(), literal = "", is_counting: Bool? = none
   spec var found = outline.empty()
@@ -32,7 +32,7 @@ pub fn read(text: Str, style: Style) -> Template fails Refusal {
       == if slots.size == 0 {
         none
       } else {
-        some(common.is_bare(found.placeholders[0].text, style))
+        some(simple.is_bare(found.placeholders[0].text, style))
       }
 
     invariant every slot in slots {
@@ -46,8 +46,8 @@ pub fn read(text: Str, style: Style) -> Template fails Refusal {
     proof outline.passes_plain(found, plain, scanner.rest, style)
     spec found = found.with_literal(plain)
     spec start = scanner.rest
-    spec next = common.next_placeholder(start, style)
-    proof common.next_is_common(text, found, start, style)
+    spec next = simple.next_placeholder(start, style)
+    proof simple.next_is_simple(text, found, start, style)
     offset = scanner.offset()
     if scanner.eat("\{\{") {
       literal.push('{')
@@ -62,7 +62,7 @@ pub fn read(text: Str, style: Style) -> Template fails Refusal {
     } else if scanner.eat("\{") {
       inside = scanner.eat_until('}')
       (label, specifier) = inside.cut(':')
-      prove if common.is_text(text, style) {
+      prove if simple.is_text(text, style) {
         next == ['{'] + inside.bytes + ['}']
           and scanner.rest.starts_with("}")
           and next[1..next.size - 1] == inside
@@ -70,7 +70,7 @@ pub fn read(text: Str, style: Style) -> Template fails Refusal {
         prove inside.size == next.size - 2
       }
 
-      prove if common.is_text(text, style) {
+      prove if simple.is_text(text, style) {
         outline.split(next, style) == (label.bytes, (specifier else "").bytes)
       }
 
@@ -106,7 +106,7 @@ fn read_key(label: Str, style: Style, next: Size) -> Key? {
     outline.refers_to(label, next, style, key) and not label.has('{') and key.is_safe_to_write()
   }
 
-  claim if common.is_label(label, style) { result is not none }
+  claim if simple.is_label(label, style) { result is not none }
 
   if style == :named {
     return if names.is_name(label) { :name(label) } else { none }
@@ -124,9 +124,9 @@ fn read_format(specifier: Str) -> Format? {
     specifiers.parse(specifier).is_of(format, :named) and specifiers.is_native(format, :named)
   }
 
-  spec is_common = common.has_sizes(specifier)
-    and common.is_letter(common.after_sizes(specifier), common.has_precision(specifier), :named)
-  claim if is_common { result is not none }
+  spec is_simple = simple.has_sizes(specifier)
+    and simple.is_letter(simple.after_sizes(specifier), simple.has_precision(specifier), :named)
+  claim if is_simple { result is not none }
 
   proof has_no_flags(specifier)
 
@@ -154,7 +154,7 @@ fn read_format(specifier: Str) -> Format? {
   spec from_width = scanner.rest
   spec flags = eaten(from_flags, from_width)
   prove from_flags == flags + from_width.bytes and specifiers.are_flags(flags)
-  prove if is_common { from_width == specifier and format == Format {} }
+  prove if is_simple { from_width == specifier and format == Format {} }
   format.width = try formats.read_size(edit scanner)
   spec from_grouping = scanner.rest
   if scanner.eat(",") {
@@ -175,10 +175,10 @@ fn read_format(specifier: Str) -> Format? {
   spec precision = eaten(from_precision, scanner.rest)
   prove from_precision == precision + scanner.rest.bytes
   prove specifiers.spells_precision(precision, format.precision)
-  prove if is_common {
-    scanner.rest == common.after_sizes(specifier)
+  prove if is_simple {
+    scanner.rest == simple.after_sizes(specifier)
       and grouping.size == 0
-      and (format.precision is not none) == common.has_precision(specifier)
+      and (format.precision is not none) == simple.has_precision(specifier)
   }
 
   format.notation = try Notation.all.first_where(notation => notation.in_braces == scanner.rest)

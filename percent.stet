@@ -2,10 +2,10 @@
 part proofs/percent
 
 import scan { Scanner }
-import ./common
 import ./formats { Align, Extent, Format, Notation }
 import ./outline
 import ./refusal { Feature, Refusal }
+import ./simple
 import ./specifiers { Pieces, eaten }
 import ./template { Slot, Style, Template }
 import ./types { ArgumentType }
@@ -24,7 +24,7 @@ pub fn read(text: Str, style: Style) -> Template fails Refusal {
   }
 
   claim if succeeds { outline.narrows_as(text, style, result) }
-  claim if common.is_text(text, style) { succeeds }
+  claim if simple.is_text(text, style) { succeeds }
 
   var scanner = scan.new(text), slots = List<Slot>(), literal = "", is_counting: Bool? = none
   spec var found = outline.empty()
@@ -36,7 +36,7 @@ pub fn read(text: Str, style: Style) -> Template fails Refusal {
       == if slots.size == 0 {
         none
       } else {
-        some(common.is_bare(found.placeholders[0].text, style))
+        some(simple.is_bare(found.placeholders[0].text, style))
       }
 
     invariant every at, slot in slots {
@@ -48,18 +48,18 @@ pub fn read(text: Str, style: Style) -> Template fails Refusal {
     proof outline.passes_plain(found, plain, scanner.rest, style)
     spec found = found.with_literal(plain)
     spec start = scanner.rest
-    spec next = common.next_placeholder(start, style)
-    proof common.next_is_common(text, found, start, style)
+    spec next = simple.next_placeholder(start, style)
+    proof simple.next_is_simple(text, found, start, style)
     offset = scanner.offset()
     if scanner.eat("%%") {
       literal.push('%')
       spec found = found.with_literal(['%'])
     } else if scanner.eat("%") {
       spec from_label = scanner.rest
-      prove if common.is_text(text, style) {
-        common.are_printf_parts(from_label, common.is_bare(next, style))
+      prove if simple.is_text(text, style) {
+        simple.are_printf_parts(from_label, simple.is_bare(next, style))
       } by {
-        common.printf_parts_come_next(start, next, style)
+        simple.printf_parts_come_next(start, next, style)
       }
 
       is_prose = begins_like_prose(scanner.rest)
@@ -106,7 +106,7 @@ fn read_index(edit scanner: Scanner) -> Size? {
   }
 
   claim if 0 < value_of_digits(label, 10) < 1 << 31
-      and common.after_digits(old scanner.rest).starts_with("$") {
+      and simple.after_digits(old scanner.rest).starts_with("$") {
     result is not none
   }
 
@@ -131,25 +131,25 @@ fn read_format(edit scanner: Scanner) -> Format? {
       and specifiers.narrows_as(eaten(old scanner.rest, scanner.rest), :sequential, format)
   }
 
-  spec is_common = common.begins_with_specifier(old scanner.rest)
-  claim if is_common { result is not none }
+  spec is_simple = simple.begins_with_specifier(old scanner.rest)
+  claim if is_simple { result is not none }
 
   flags = scanner.eat_while(flag_symbols)
-  prove if is_common { flags.size == 0 and scanner.rest == old scanner.rest }
+  prove if is_simple { flags.size == 0 and scanner.rest == old scanner.rest }
   spec from_width = scanner.rest
   width = try formats.read_size(edit scanner)
   spec from_precision = scanner.rest
   precision: Extent? = if scanner.eat(".") { try formats.read_size(edit scanner) } else { none }
   spec from_length = scanner.rest
   length = scanner.eat_while(length_letters)
-  prove if is_common {
-    from_length == common.after_sizes(old scanner.rest)
-      and (precision is not none) == common.has_precision(old scanner.rest)
+  prove if is_simple {
+    from_length == simple.after_sizes(old scanner.rest)
+      and (precision is not none) == simple.has_precision(old scanner.rest)
   }
 
-  prove if is_common { length.size == 0 and scanner.rest == from_length }
+  prove if is_simple { length.size == 0 and scanner.rest == from_length }
   letter = "{try scanner.next()}"
-  prove if is_common { letter == from_length.bytes[..1] }
+  prove if is_simple { letter == from_length.bytes[..1] }
   notation = try Notation.all.first_where(notation => notation.in_printf == letter)
   spec pieces = Pieces {
     padding: [],

@@ -8,12 +8,12 @@ must only panic explicitly
 part declared, proofs/declared, proofs/placeholders
 
 import ./braces
-import ./common
 import ./group { Group }
 import ./outline
 import ./percent
 import ./refusal
 import ./signature { Signature }
+import ./simple
 import ./specifiers
 import ./template { Template }
 import ./types
@@ -69,7 +69,7 @@ export fn convert(
     )
   }
 
-  claim if are_common(message, translations, from) {
+  claim if are_simple(message, translations, from) {
     read_all(message, translations, from) succeeds
   }
 
@@ -112,7 +112,7 @@ fn read_all(message: Str, translations: [Translation], style: Style) -> List<Tem
     every each in result { each.is_safe_to_write() }
   }
 
-  claim if are_common(message, translations, style) { succeeds }
+  claim if are_simple(message, translations, style) { succeeds }
 
   var sources: List<Template> = [read(message, none, style)]
   for translation in translations {
@@ -128,7 +128,7 @@ fn read(text: Str, take locale: Text?, style: Style) -> Template fails Refusal {
   }
 
   claim if succeeds { outline.narrows_as(text, style, result) }
-  claim if common.is_text(text, style) { succeeds }
+  claim if simple.is_text(text, style) { succeeds }
 
   parsed = (if style.is_printf {
     percent.read(text, style)
@@ -233,7 +233,7 @@ spec fn has_nul(message: Str, translations: [Translation]) -> Bool {
   message.has('\0') or any translation in translations { translation.text.has('\0') }
 }
 
-spec fn are_common(message: Str, translations: [Translation], style: Style) -> Bool {
-  common.is_text(message, style)
-    and every translation in translations { common.is_text(translation.text, style) }
+spec fn are_simple(message: Str, translations: [Translation], style: Style) -> Bool {
+  simple.is_text(message, style)
+    and every translation in translations { simple.is_text(translation.text, style) }
 }

@@ -1,8 +1,8 @@
 // Rules that take more than one call to state, and examples of what the claims' definitions mean.
 import ./braces
-import ./common
 import ./outline
 import ./percent
+import ./simple
 import ./specifiers { Specifier }
 import ./template { Key, Style, Template }
 import ./types { ArgumentType }
@@ -64,7 +64,7 @@ pub proof fn specifiers_by_hand() {
     and specifiers.narrowing("%ld", :sequential) == ""
 }
 
-pub proof fn common_texts_by_hand() {
-  claim common.is_text("%8.2f%%", :sequential)
-  claim common.is_text(`{0:5d}`, :numbered)
+pub proof fn simple_texts_by_hand() {
+  claim simple.is_text("%8.2f%%", :sequential)
+  claim simple.is_text(`{0:5d}`, :numbered)
 }

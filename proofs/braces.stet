@@ -20,9 +20,9 @@ proof fn second_char_is_next(text: Str, rest: Str) {
 }
 
 proof fn has_no_flags(specifier: Str) {
-  claim if common.is_letter(
-    common.after_sizes(specifier),
-    common.has_precision(specifier),
+  claim if simple.is_letter(
+    simple.after_sizes(specifier),
+    simple.has_precision(specifier),
     :named,
   ) {
     (every byte in specifier.bytes { byte is '0'..='9' | '.' | 'a'..='z' | 'A'..='Z' })

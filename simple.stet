@@ -1,6 +1,6 @@
-// Describes the commonest texts, which the readers are proved to accept. They accept more, such as
-// flags and length modifiers, but that's only tested.
-part proofs/common
+// Describes the texts that README.md calls simple, which the readers are proved to accept. They
+// accept more, such as flags and length modifiers, but that's only tested.
+part proofs/simple
 
 import ./names
 import ./outline { Outline }

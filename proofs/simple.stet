@@ -1,4 +1,4 @@
-part of common
+part of simple
 
 // Whether a text begins with a mark that isn't doubled.
 pub spec fn is_at_placeholder(rest: [u8], style: Style) -> Bool {
@@ -13,8 +13,8 @@ pub spec fn next_placeholder(rest: [u8], style: Style) -> [u8] {
   }
 }
 
-// Partway through a common text, what comes next is a common placeholder that's like the first.
-pub proof fn next_is_common(text: [u8], found: Outline, rest: [u8], style: Style) {
+// Partway through a simple text, what comes next is a simple placeholder that's like the first.
+pub proof fn next_is_simple(text: [u8], found: Outline, rest: [u8], style: Style) {
   require outline.of(text, style) == outline.continued(found, rest, style)
 
   spec next = next_placeholder(rest, style)
@@ -49,14 +49,14 @@ proof fn keeps_placeholders(so_far: Outline, rest: [u8], style: Style) {
   }
 }
 
-// Whether a text begins with a common specifier of printf's.
+// Whether a text begins with a simple specifier of printf's.
 pub spec fn begins_with_specifier(rest: [u8]) -> Bool {
   has_sizes(rest)
     and after_sizes(rest).size > 0
     and is_letter(after_sizes(rest)[..1], has_precision(rest), :sequential)
 }
 
-// Whether what follows a percent sign begins with any number, and then a common specifier.
+// Whether what follows a percent sign begins with any number, and then a simple specifier.
 pub spec fn are_printf_parts(rest: [u8], has_no_number: Bool) -> Bool {
   after = after_digits(rest)
   if has_no_number {
