@@ -124,8 +124,8 @@ fn read_format(specifier: Str) -> Format? {
     specifiers.parse(specifier).is_of(format, :named) and specifiers.is_native(format, :named)
   }
 
-  spec is_simple = simple.has_sizes(specifier)
-    and simple.is_letter(simple.after_sizes(specifier), simple.has_precision(specifier), :named)
+  spec is_simple = simple.has_plain_extents(specifier)
+    and simple.is_letter(simple.after_extents(specifier), simple.has_precision(specifier), :named)
   claim if is_simple { result is not none }
 
   proof has_no_flags(specifier)
@@ -155,7 +155,7 @@ fn read_format(specifier: Str) -> Format? {
   spec flags = eaten(from_flags, from_width)
   prove from_flags == flags + from_width.bytes and specifiers.are_flags(flags)
   prove if is_simple { from_width == specifier and format == Format {} }
-  format.width = try formats.read_size(edit scanner)
+  format.width = try formats.read_extent(edit scanner)
   spec from_grouping = scanner.rest
   if scanner.eat(",") {
     format.grouping = :comma
@@ -169,14 +169,14 @@ fn read_format(specifier: Str) -> Format? {
     and every byte in grouping { byte is ',' | '_' }
   if scanner.eat(".") {
     if scanner.peek() is not some('0'..='9') { return none }
-    format.precision = try formats.read_size(edit scanner)
+    format.precision = try formats.read_extent(edit scanner)
   }
 
   spec precision = eaten(from_precision, scanner.rest)
   prove from_precision == precision + scanner.rest.bytes
   prove specifiers.spells_precision(precision, format.precision)
   prove if is_simple {
-    scanner.rest == simple.after_sizes(specifier)
+    scanner.rest == simple.after_extents(specifier)
       and grouping.size == 0
       and (format.precision is not none) == simple.has_precision(specifier)
   }
@@ -315,7 +315,7 @@ fn write_format(format: Format) -> Text fails Feature {
     letters: format.notation.in_braces,
   }
 
-  proof specifiers.spells_sizes(format)
+  proof specifiers.spells_extents(format)
   prove flags == pieces.padding + pieces.flags and specifiers.are_flags(pieces.flags)
   prove if format.is_safe_to_write() { specifiers.parse(pieces.joined()) == pieces.meaning() } by {
     specifiers.parses_pieces(pieces)

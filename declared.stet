@@ -133,16 +133,16 @@ spec fn is_converted_as_declared(
 ) -> Bool {
   opaque
   is_converted(source, from, text, to, signature.by_kinds(arguments))
-    and (not to.is_printf or reads_declared_sizes(text, to, arguments))
+    and (not to.is_printf or reads_declared_c_types(text, to, arguments))
     and (not to.is_printf or keeps_narrowing(source, from, text, to, arguments))
 }
 
-spec fn reads_declared_sizes(text: [u8], to: Style, arguments: [DeclaredArgument]) -> Bool {
+spec fn reads_declared_c_types(text: [u8], to: Style, arguments: [DeclaredArgument]) -> Bool {
   opaque
   outline.of(text, to) is some(found) and every at, placeholder in found.placeholders {
     any number, argument in arguments {
       takes_argument(placeholder.text, at, to, number, argument.name)
-        and specifiers.reads_size_of(placeholder.text, argument.takes)
+        and specifiers.reads_c_type_of(placeholder.text, argument.takes)
     }
   }
 }

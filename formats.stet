@@ -44,8 +44,8 @@ pub table Sign | symbol: Str {
 // What separates thousands. The first two are str.format's, and the last is printf's.
 pub type Grouping = comma | underscore | by_locale
 
-// A width or a precision has to fit in C's int. printf fails on a larger one or ignores it, and
-// str.format fails on a larger precision for a float.
+// An extent is a width or a precision. It has to fit in C's int, since printf fails on a larger one
+// or ignores it, and str.format fails on a larger precision for a float.
 pub type Extent = Size where it < 1 << 31
 
 // These fields mean what they do in str.format, which can say nearly all that printf can.
@@ -104,7 +104,7 @@ pub fn Format.suits(self, takes: DeclaredType) -> Bool {
 // Returns this format with the length modifier that makes C read the declared type. "%lc" reads a
 // value of an int's size, and without its "l" could only print ASCII. "%hx" and "%hhx" read an int
 // too, and then narrow it.
-pub fn Format.sized_for(self, takes: DeclaredType) -> Format {
+pub fn Format.with_length_for(self, takes: DeclaredType) -> Format {
   if takes == :integer64 { return Format { ..self, length: "ll" } }
   if takes == :integer and @length is "h" | "hh" { return self }
   Format { ..self, length: if @notation == :character and @length == "l" { "l" } else { "" } }
@@ -115,11 +115,11 @@ pub fn Notation.is_unsigned(self) -> Bool { self is :unsigned | :octal | :hex | 
 const digits = ascii_set("0123456789")
 
 // Reads a width or a precision. It's 0 if there are no digits, and none if it's too large to hold.
-pub fn read_size(edit scanner: Scanner) -> Extent? {
+pub fn read_extent(edit scanner: Scanner) -> Extent? {
   spec run = outline.leading_digits(old scanner.rest)
   claim old scanner.rest == run + scanner.rest.bytes
-  claim if result is some(size) {
-    size == value_of_digits(run, 10)
+  claim if result is some(extent) {
+    extent == value_of_digits(run, 10)
   } else {
     value_of_digits(run, 10) >= 1 << 31
   }

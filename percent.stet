@@ -110,8 +110,9 @@ fn read_index(edit scanner: Scanner) -> Size? {
     result is not none
   }
 
+  // The number has to fit in C's int, just as an extent does.
   var ahead = scanner
-  index = try Size.of((try formats.read_size(edit ahead)) - 1)
+  index = try Size.of((try formats.read_extent(edit ahead)) - 1)
   if not ahead.eat("$") { return none }
   scanner = ahead
   index
@@ -137,13 +138,13 @@ fn read_format(edit scanner: Scanner) -> Format? {
   flags = scanner.eat_while(flag_symbols)
   prove if is_simple { flags.size == 0 and scanner.rest == old scanner.rest }
   spec from_width = scanner.rest
-  width = try formats.read_size(edit scanner)
+  width = try formats.read_extent(edit scanner)
   spec from_precision = scanner.rest
-  precision: Extent? = if scanner.eat(".") { try formats.read_size(edit scanner) } else { none }
+  precision: Extent? = if scanner.eat(".") { try formats.read_extent(edit scanner) } else { none }
   spec from_length = scanner.rest
   length = scanner.eat_while(length_letters)
   prove if is_simple {
-    from_length == simple.after_sizes(old scanner.rest)
+    from_length == simple.after_extents(old scanner.rest)
       and (precision is not none) == simple.has_precision(old scanner.rest)
   }
 
@@ -322,7 +323,7 @@ fn write_format(format: Format) -> Text fails Feature {
     letters: format.length.bytes + letter.bytes,
   }
 
-  proof specifiers.spells_sizes(format)
+  proof specifiers.spells_extents(format)
 
   // Nothing that was added above can be taken for a width or a letter.
   prove specifiers.are_flags(flags)

@@ -70,20 +70,20 @@ pub fn Signature.retarget(self, source: Template, to: Style) -> Template fails D
   claim if succeeds { is_retargeted(source, result, @arguments, to) }
   claim if succeeds and source.is_safe_to_write() { result.is_safe_to_write() }
 
-  sized = @sized(source)
-  group.relabel(sized, @keys, @by_kind, to) catch fault { fail refusal.under_declaration(fault) }
+  retyped = @with_declared_lengths(source)
+  group.relabel(retyped, @keys, @by_kind, to) catch fault { fail refusal.under_declaration(fault) }
 }
 
-fn Signature.sized(self, source: Template) -> Template fails DeclaredRefusal {
+fn Signature.with_declared_lengths(self, source: Template) -> Template fails DeclaredRefusal {
   claim succeeds == every slot in source.slots { accepts(@arguments, slot) }
-  claim if succeeds { is_sized(source, result, @arguments) }
+  claim if succeeds { has_declared_lengths(source, result, @arguments) }
 
   slots = source.slots.map(slot => {
     takes = @type_for(slot) catch reason {
       fail DeclaredRefusal { reason, locale: source.locale, offset: slot.offset }
     }
 
-    Slot { ..slot, format: slot.format.sized_for(takes) }
+    Slot { ..slot, format: slot.format.with_length_for(takes) }
   })
 
   Template { locale: source.locale, slots, ending: source.ending }

@@ -72,7 +72,11 @@ pub spec fn looks_like_prose(source: Template, arguments: [DeclaredArgument]) ->
 }
 
 // Whether two templates differ only in their length modifiers, which are for the declared types.
-pub spec fn is_sized(before: Template, after: Template, arguments: [DeclaredArgument]) -> Bool {
+pub spec fn has_declared_lengths(
+  before: Template,
+  after: Template,
+  arguments: [DeclaredArgument],
+) -> Bool {
   after.locale == before.locale
     and after.ending == before.ending
     and after.slots.size == before.slots.size
@@ -102,8 +106,8 @@ pub spec fn is_retargeted(
   arguments: [DeclaredArgument],
   to: Style,
 ) -> Bool {
-  any sized: Template {
-    is_sized(before, sized, arguments)
-      and group.is_retargeted(sized, after, by_kinds(arguments), to)
+  any retyped: Template {
+    has_declared_lengths(before, retyped, arguments)
+      and group.is_retargeted(retyped, after, by_kinds(arguments), to)
   }
 }

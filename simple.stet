@@ -25,8 +25,8 @@ pub spec fn is_placeholder(placeholder: [u8], style: Style) -> Bool {
   (label, specifier) = outline.split(placeholder, style)
   not placeholder.starts_with("%$")
     and is_label(label, style)
-    and has_sizes(specifier)
-    and is_letter(after_sizes(specifier), has_precision(specifier), style)
+    and has_plain_extents(specifier)
+    and is_letter(after_extents(specifier), has_precision(specifier), style)
 }
 
 pub spec fn is_label(label: [u8], style: Style) -> Bool {
@@ -41,7 +41,7 @@ pub spec fn is_label(label: [u8], style: Style) -> Bool {
 }
 
 // Any width and precision are written plainly, with no flag before them.
-pub spec fn has_sizes(specifier: [u8]) -> Bool {
+pub spec fn has_plain_extents(specifier: [u8]) -> Bool {
   not specifier.starts_with("0")
     and fits(outline.leading_digits(specifier))
     and if has_precision(specifier) {
@@ -62,7 +62,7 @@ pub spec fn has_precision(specifier: [u8]) -> Bool {
   after_digits(specifier).size > 0 and after_digits(specifier)[0] == '.'
 }
 
-pub spec fn after_sizes(specifier: [u8]) -> [u8] {
+pub spec fn after_extents(specifier: [u8]) -> [u8] {
   if has_precision(specifier) {
     after_digits(after_digits(specifier)[1..])
   } else {

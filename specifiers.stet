@@ -178,9 +178,9 @@ pub spec fn can_print(placeholder: [u8], style: Style, takes: ArgumentType) -> B
   }
 }
 
-// Whether a printf placeholder reads a value of the size that C passes for a declared type. It
-// passes a short or a char as an int, so that's what "h" and "hh" read.
-pub spec fn reads_size_of(placeholder: [u8], takes: DeclaredType) -> Bool {
+// Whether a printf placeholder reads the C type that callers pass for a declared type. C passes a
+// short or a char as an int, so that's what "h" and "hh" read.
+pub spec fn reads_c_type_of(placeholder: [u8], takes: DeclaredType) -> Bool {
   letter = of(placeholder, :sequential).letter
   if takes == :integer64 { return has_length(placeholder, "ll") and letter != "c" }
   if narrowing(placeholder, :sequential) != "" { return takes == :integer and letter != "c" }

@@ -21,7 +21,7 @@ proof fn second_char_is_next(text: Str, rest: Str) {
 
 proof fn has_no_flags(specifier: Str) {
   claim if simple.is_letter(
-    simple.after_sizes(specifier),
+    simple.after_extents(specifier),
     simple.has_precision(specifier),
     :named,
   ) {

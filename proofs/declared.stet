@@ -30,23 +30,23 @@ proof fn declared_steps_convert(
   claim is_converted_as_declared(text, from, written, to, arguments)
 
   if to.is_printf {
-    sizes_are_declared(source, target, written, to, arguments)
+    c_types_are_declared(source, target, written, to, arguments)
     narrowing_is_kept(text, from, source, target, written, to, arguments)
   }
 
-  prove every sized: Template {
-    if signature.is_sized(source, sized, arguments)
-        and group.is_retargeted(sized, target, by_kind, to) {
+  prove every retyped: Template {
+    if signature.has_declared_lengths(source, retyped, arguments)
+        and group.is_retargeted(retyped, target, by_kind, to) {
       is_converted(text, from, written, to, by_kind)
     }
   } by {
-    prove outline.is_read_as(text, from, sized)
-    prove are_typed(sized, by_kind, to)
-    steps_convert(text, from, sized, target, written, to, by_kind)
+    prove outline.is_read_as(text, from, retyped)
+    prove are_typed(retyped, by_kind, to)
+    steps_convert(text, from, retyped, target, written, to, by_kind)
   }
 }
 
-proof fn sizes_are_declared(
+proof fn c_types_are_declared(
   source: Template,
   target: Template,
   written: [u8],
@@ -61,7 +61,7 @@ proof fn sizes_are_declared(
     slot.format.notation != :character or slot.format.length is not "h" | "hh"
   }
 
-  claim reads_declared_sizes(written, to, arguments)
+  claim reads_declared_c_types(written, to, arguments)
 
   found = outline.of(written, to) else return
   prove outline.are_written_as(target.slots, takes, to, found.placeholders)

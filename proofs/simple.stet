@@ -51,9 +51,9 @@ proof fn keeps_placeholders(so_far: Outline, rest: [u8], style: Style) {
 
 // Whether a text begins with a simple specifier of printf's.
 pub spec fn begins_with_specifier(rest: [u8]) -> Bool {
-  has_sizes(rest)
-    and after_sizes(rest).size > 0
-    and is_letter(after_sizes(rest)[..1], has_precision(rest), :sequential)
+  has_plain_extents(rest)
+    and after_extents(rest).size > 0
+    and is_letter(after_extents(rest)[..1], has_precision(rest), :sequential)
 }
 
 // Whether what follows a percent sign begins with any number, and then a simple specifier.
@@ -86,8 +86,8 @@ pub proof fn printf_parts_come_next(rest: [u8], next: [u8], style: Style) {
 
 proof fn specifier_comes_next(specifier: [u8], others: [u8], style: Style) {
   require style.is_printf,
-    has_sizes(specifier),
-    is_letter(after_sizes(specifier), has_precision(specifier), style)
+    has_plain_extents(specifier),
+    is_letter(after_extents(specifier), has_precision(specifier), style)
   claim begins_with_specifier(specifier + others)
     and not after_digits(specifier + others).starts_with("$")
 }

@@ -103,7 +103,7 @@ pub proof fn carries_over(
 }
 
 // These are the width and the precision as a writer spells them.
-pub proof fn spells_sizes(format: Format) {
+pub proof fn spells_extents(format: Format) {
   claim outline.are_digits(format.width_text())
     and value_of_digits(format.width_text(), 10) == format.width
   claim spells_precision(format.precision_text(), format.precision)

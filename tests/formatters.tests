@@ -41,11 +41,11 @@ pub fn by_braces(text: Text, values: Map<Text, Value>) -> Text {
 // Reads "[align][+][0][width][.precision][letter]".
 fn one_by_braces(specifier: Text, value: Value) -> Text {
   unaligned = specifier.trim_chars(ascii_set("<>^"))
-  sizes = unaligned.trim_chars(ascii_set("+sdxf"))
-  (width_digits, digits) = sizes.cut('.')
+  extents = unaligned.trim_chars(ascii_set("+sdxf"))
+  (width_digits, digits) = extents.cut('.')
   width = if width_digits.is_empty() { 0 } else { width_digits.to_int() else panic("not a width") }
   sign = if unaligned.starts_with("+") { "+" } else { "" }
-  zeros = if sizes.starts_with("0") { width_digits } else { "" }
+  zeros = if extents.starts_with("0") { width_digits } else { "" }
   precision = if digits is some(count) { ".{count}" } else { "" }
   letter = if specifier.bytes.last() is some(last) and last.is_letter() {
     Char(last)

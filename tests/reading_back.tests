@@ -23,8 +23,8 @@ fn slots_of(style: Style) -> List<Text> {
   }
 
   flags = combinations([["", "<", "0="], ["", "+", " ", "-"], ["", "#"], ["", "0"]])
-  sizes = combinations([["", "5"], ["", ","], ["", ".0"]])
-  combinations([[`{0:`], flags, sizes, ["", "s", "d", "x", "f", "%"], [`}`]])
+  extents = combinations([["", "5"], ["", ","], ["", ".0"]])
+  combinations([[`{0:`], flags, extents, ["", "s", "d", "x", "f", "%"], [`}`]])
 }
 
 // Converts under a declaration, if there's a type to declare.

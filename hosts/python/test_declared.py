@@ -58,7 +58,7 @@ class UnderADeclaration(unittest.TestCase):
             for (before, after), value in itertools.product(pairs, values[takes]):
                 self.assertEqual(after.format(value), before.format(value), (before, after))
 
-    def test_printf_reads_the_declared_size_whatever_the_source_read(self):
+    def test_printf_reads_the_declared_c_type_whatever_the_source_read(self):
         lengths = ["", "l", "ll", "q", "j", "z", "t"]
         for takes, letters, lengths in [
             (DeclaredType.integer, "diuoxX", lengths),
