@@ -94,7 +94,7 @@ pub fn Format.c_length(self) -> Length {
 }
 
 // C has no "%llc", so a character's slot can't take a 64-bit integer.
-pub fn Format.suits(self, takes: DeclaredType) -> Bool {
+pub fn Format.can_take(self, takes: DeclaredType) -> Bool {
   claim result == @is_meant_for_declared(takes)
 
   types.reconcile(takes.kind, @takes()) is not none

@@ -135,7 +135,7 @@ fn reconcile_types(templates: [Template]) -> Map<Key, ArgumentType> {
   claim if succeeds {
     every key, takes in result {
       every value: Value {
-        if suits(value, key, templates) { types.allows(takes, value) }
+        if all_slots_allow(value, key, templates) { types.allows(takes, value) }
       }
     }
   }

@@ -57,19 +57,18 @@ spec fn keeps_named_order(keys: [Key], uses: [Key]) -> Bool {
 }
 
 // Whether all of an argument's slots can print a value.
-spec fn suits(value: Value, key: Key, templates: [Template]) -> Bool {
+spec fn all_slots_allow(value: Value, key: Key, templates: [Template]) -> Bool {
   every template in templates {
     every slot in template.slots { slot.key != key or types.allows(slot.format.takes(), value) }
   }
 }
 
-// Braces take every value that suits the slots. printf takes one kind, which is the first that
-// does.
+// Braces take every value that the slots allow. printf takes one kind, which is the first of those.
 spec fn is_type_for(takes: ArgumentType, key: Key, templates: [Template], to: Style) -> Bool {
   opaque
-  text = suits(:a_text, key, templates)
-  integer = suits(:an_integer, key, templates)
-  float = suits(:a_float, key, templates)
+  text = all_slots_allow(:a_text, key, templates)
+  integer = all_slots_allow(:an_integer, key, templates)
+  float = all_slots_allow(:a_float, key, templates)
   if to.is_printf {
     if text {
       takes == :text
@@ -138,7 +137,7 @@ pub spec fn can_retarget(
 pub spec fn looks_like_prose(templates: [Template]) -> Bool {
   any template in templates {
     any slot in template.slots {
-      slot.format.looks_like_prose(suits(:an_integer, slot.key, templates))
+      slot.format.looks_like_prose(all_slots_allow(:an_integer, slot.key, templates))
     }
   }
 }
@@ -147,9 +146,9 @@ spec fn types_agree(templates: [Template]) -> Bool {
   opaque
   every template in templates {
     every slot in template.slots {
-      suits(:a_text, slot.key, templates)
-        or suits(:an_integer, slot.key, templates)
-        or suits(:a_float, slot.key, templates)
+      all_slots_allow(:a_text, slot.key, templates)
+        or all_slots_allow(:an_integer, slot.key, templates)
+        or all_slots_allow(:a_float, slot.key, templates)
     }
   }
 }
@@ -157,11 +156,13 @@ spec fn types_agree(templates: [Template]) -> Bool {
 spec fn lengths_agree(templates: [Template]) -> Bool {
   opaque
   every template in templates {
-    every slot in template.slots { has_length(slot.key, slot.format.c_length(), templates) }
+    every slot in template.slots {
+      all_slots_have_length(slot.key, slot.format.c_length(), templates)
+    }
   }
 }
 
-spec fn has_length(key: Key, length: Length, templates: [Template]) -> Bool {
+spec fn all_slots_have_length(key: Key, length: Length, templates: [Template]) -> Bool {
   every template in templates {
     every slot in template.slots { slot.key != key or slot.format.c_length() == length }
   }

@@ -60,7 +60,7 @@ pub fn choose(keys: Set<Key>, preferred: Map<Key, Text>, snake_case: Bool) -> Se
     }
 
     key = keys.key_at(at)
-    name = preferred.get(key) else default_name(key, snake_case)
+    name = preferred.get(key) else own_or_default_name(key, snake_case)
     if not chosen.add(name) {
       earlier = keys.key_at(chosen.position(name) else panic("the name was chosen"))
       later: Key? = if preferred.has(earlier) or preferred.has(key) { none } else { key }
@@ -71,7 +71,8 @@ pub fn choose(keys: Set<Key>, preferred: Map<Key, Text>, snake_case: Bool) -> Se
   chosen
 }
 
-fn default_name(key: Key, snake_case: Bool) -> Text {
+// A named argument has its own name, and a numbered one gets a default.
+fn own_or_default_name(key: Key, snake_case: Bool) -> Text {
   match key {
     :index(index) => "arg{index}"
     :name(name) if snake_case => to_snake_case(name)

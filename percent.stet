@@ -223,7 +223,7 @@ fn allows_length(notation: Notation, length: Str) -> Bool {
 pub fn write(template: Template, style: Style, takes: [ArgumentType]) -> Text fails Refusal {
   proved require style.is_printf and template.is_safe_to_write()
   claim if succeeds { outline.is_written_as(template, takes, style, result) }
-  claim if template.suits(takes) {
+  claim if template.has_exact_types(takes) {
     succeeds
       == (template.can_be_in(style)
         and not (style == :sequential and template.looks_like_prose(takes)))
@@ -234,7 +234,7 @@ pub fn write(template: Template, style: Style, takes: [ArgumentType]) -> Text fa
   for at, slot in template.slots {
     invariant outline.of(text, style) == written and written.ending == []
     invariant outline.are_written_as(template.slots[..at], takes, style, written.placeholders)
-    invariant if template.suits(takes) and style == :sequential {
+    invariant if template.has_exact_types(takes) and style == :sequential {
       every done in template.slots[..at] { not done.looks_like_prose(takes) }
     }
 

@@ -160,8 +160,9 @@ fn write_all(converted: Group, style: Style) -> List<Text> fails Refusal {
     }
   }
 
-  claim if not style.is_printf
-      or every each in converted.templates { each.suits(types_for(style, converted.arguments)) } {
+  claim if not style.is_printf or every each in converted.templates {
+    each.has_exact_types(types_for(style, converted.arguments))
+  } {
     succeeds == every each in converted.templates {
       each.can_be_in(style)
         and not (style == :sequential

@@ -97,7 +97,7 @@ fn Signature.type_for(self, slot: Slot) -> DeclaredType fails DeclaredReason {
 
   position = @keys.position(slot.key) else fail DeclaredReason.undeclared(slot.key)
   takes = @arguments[position].takes
-  if not slot.format.suits(takes) { fail DeclaredReason.wrong_type(slot.key, takes) }
+  if not slot.format.can_take(takes) { fail DeclaredReason.wrong_type(slot.key, takes) }
   takes
 }
 

@@ -36,17 +36,17 @@ pub spec fn is_label(label: [u8], style: Style) -> Bool {
 
   label.size == 0
     or (outline.are_digits(label)
-      and fits(label)
+      and fits_c_int(label)
       and (not style.is_printf or value_of_digits(label, 10) > 0))
 }
 
 // Any width and precision are written plainly, with no flag before them.
 pub spec fn has_plain_extents(specifier: [u8]) -> Bool {
   not specifier.starts_with("0")
-    and fits(outline.leading_digits(specifier))
+    and fits_c_int(outline.leading_digits(specifier))
     and if has_precision(specifier) {
       digits = outline.leading_digits(after_digits(specifier)[1..])
-      digits.size > 0 and fits(digits)
+      digits.size > 0 and fits_c_int(digits)
     } else {
       true
     }
@@ -73,4 +73,4 @@ pub spec fn after_extents(specifier: [u8]) -> [u8] {
 pub spec fn after_digits(text: [u8]) -> [u8] { text[outline.leading_digits(text).size..] }
 
 // This is the largest width that C's printf takes.
-spec fn fits(digits: [u8]) -> Bool { value_of_digits(digits, 10) < 1 << 31 }
+spec fn fits_c_int(digits: [u8]) -> Bool { value_of_digits(digits, 10) < 1 << 31 }

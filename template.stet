@@ -65,7 +65,7 @@ pub spec fn Slot.looks_like_prose(self, takes: [ArgumentType]) -> Bool {
 }
 
 // Whether each slot's key is the index of an exact type that the slot can print.
-pub spec fn Template.suits(self, takes: [ArgumentType]) -> Bool {
+pub spec fn Template.has_exact_types(self, takes: [ArgumentType]) -> Bool {
   every slot in @slots {
     slot.key is :index(index)
       and index < takes.size

@@ -10,7 +10,7 @@ pub table ArgumentType | description: Str {
   float                | "a float"
 }
 
-// What a caller says that it passes. Its kind decides which slots it suits.
+// What a caller says that it passes. Its kind decides which slots can take it.
 pub table DeclaredType | kind: ArgumentType | description: Str {
   text                 | :text              | "text"
   integer              | :integer           | "an integer"

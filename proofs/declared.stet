@@ -8,7 +8,7 @@ proof fn declared_formats_are_kept(
 ) {
   require signature.is_retargeted(source, target, arguments, to)
   claim target.can_be_in(to) == source.can_be_in(to)
-  claim not to.is_printf or target.suits(arguments.map(argument => argument.takes.kind))
+  claim not to.is_printf or target.has_exact_types(arguments.map(argument => argument.takes.kind))
 }
 
 // Reading, retargeting and writing add up to a conversion, whatever length modifiers were set.

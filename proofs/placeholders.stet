@@ -71,7 +71,8 @@ proof fn formats_are_kept(sources: [Template], converted: Group, to: Style) {
   require is_retargeted(sources, converted, to)
   claim every at, each in sources {
     converted.templates[at].can_be_in(to) == each.can_be_in(to)
-      and (not to.is_printf or converted.templates[at].suits(types_for(to, converted.arguments)))
+      and (not to.is_printf
+        or converted.templates[at].has_exact_types(types_for(to, converted.arguments)))
   }
 }
 

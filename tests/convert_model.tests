@@ -2,7 +2,7 @@
 // fault. Nothing here uses the package's own readers or writers.
 import placeholders { ArgumentType, Converted, Key, Reason, Refusal, Style, Translation, convert }
 import ./generator {
-  Draft, Index, Piece, Shape, Source, bare, every_text, indexes_in, is_printf, default_name,
+  Draft, Index, Piece, Shape, Source, bare, every_text, indexes_in, is_printf, own_or_default_name,
   source_key, source_of, source_text,
 }
 import ./helpers { texts_of }
@@ -43,7 +43,7 @@ fn Case.order(self) -> List<Index> {
 
 fn Case.name(self, index: Index) -> Text {
   if @preferred.get(index) is some(name) { return name.spelling }
-  default_name(index, @from, @snake_case)
+  own_or_default_name(index, @from, @snake_case)
 }
 
 fn Case.can_reach(self, source: Source) -> Bool {

@@ -5,7 +5,7 @@ import placeholders {
   convert_declared,
 }
 import ./generator {
-  Draft, Index, Shape, Source, bare, every_text, indexes_in, is_printf, jumble, default_name,
+  Draft, Index, Shape, Source, bare, every_text, indexes_in, is_printf, jumble, own_or_default_name,
   source_key, source_of, source_text,
 }
 import ./meaning { Kind, is_meant_for, printed, value_of }
@@ -70,7 +70,7 @@ fn Setting.slot_faults(
   reasons
 }
 
-fn Setting.name(self, index: Index) -> Text { default_name(index, @from, @snake_case) }
+fn Setting.name(self, index: Index) -> Text { own_or_default_name(index, @from, @snake_case) }
 
 fn Setting.shared_name(self) -> Text? {
   names = @declared.map((index, _) => @name(index))

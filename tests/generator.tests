@@ -100,7 +100,7 @@ pub fn source_key(index: Index, style: Style) -> Key {
   if style == :named { :name(names[index]) } else { :index(index) }
 }
 
-pub fn default_name(index: Index, style: Style, snake_case: Bool) -> Text {
+pub fn own_or_default_name(index: Index, style: Style, snake_case: Bool) -> Text {
   if style != :named { return "arg{index}" }
   if snake_case { snake_case_names[index] } else { names[index] }
 }
