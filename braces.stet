@@ -22,18 +22,15 @@ pub fn read(text: Str, style: Style) -> Template fails Refusal {
   claim if succeeds { outline.narrows_as(text, style, result) }
   claim if simple.is_text(text, style) { succeeds }
 
-  var scanner = scan.new(text), slots = List<Slot>(), literal = "", is_counting: Bool? = none
+  var scanner = scan.new(text), slots = List<Slot>(), literal = "", is_first_bare = false
   spec var found = outline.empty()
   while not scanner.is_at_end() {
     decreases scanner.remaining()
     invariant outline.of(text, style) == outline.continued(found, scanner.rest, style)
     invariant found.ending == literal and outline.are_read_as(found.placeholders, style, slots)
-    invariant is_counting
-      == if slots.size == 0 {
-        none
-      } else {
-        some(simple.is_bare(found.placeholders[0].text, style))
-      }
+    invariant if slots.size > 0 {
+      is_first_bare == simple.is_bare(found.placeholders[0].text, style)
+    }
 
     invariant every slot in slots {
       slot.format.is_safe_to_write() and slot.key.is_safe_to_write() and slot.format.length == ""
@@ -80,8 +77,11 @@ pub fn read(text: Str, style: Style) -> Template fails Refusal {
         read_format(specifier else ""),
       ) else fail Refusal { reason: :bad_placeholder(scanner.text_since(offset)), offset }
 
-      if is_counting == (not label.is_empty()) { fail Refusal { reason: :mixed_numbering, offset } }
-      is_counting = label.is_empty()
+      // Either all of a text's placeholders are bare, as "{}" is, or none of them is.
+      is_bare = label.is_empty()
+      if slots.is_empty() { is_first_bare = is_bare }
+      if is_bare != is_first_bare { fail Refusal { reason: :mixed_numbering, offset } }
+
       spec placeholder = ['{'] + inside.bytes + ['}']
       prove start == placeholder + scanner.rest.bytes
       prove outline.is_placeholder(placeholder, style)

@@ -26,18 +26,15 @@ pub fn read(text: Str, style: Style) -> Template fails Refusal {
   claim if succeeds { outline.narrows_as(text, style, result) }
   claim if simple.is_text(text, style) { succeeds }
 
-  var scanner = scan.new(text), slots = List<Slot>(), literal = "", is_counting: Bool? = none
+  var scanner = scan.new(text), slots = List<Slot>(), literal = "", is_first_bare = false
   spec var found = outline.empty()
   while not scanner.is_at_end() {
     decreases scanner.remaining()
     invariant outline.of(text, style) == outline.continued(found, scanner.rest, style)
     invariant found.ending == literal and outline.are_read_as(found.placeholders, style, slots)
-    invariant is_counting
-      == if slots.size == 0 {
-        none
-      } else {
-        some(simple.is_bare(found.placeholders[0].text, style))
-      }
+    invariant if slots.size > 0 {
+      is_first_bare == simple.is_bare(found.placeholders[0].text, style)
+    }
 
     invariant every at, slot in slots {
       specifiers.narrows_as(found.placeholders[at].text, style, slot.format)
@@ -69,8 +66,11 @@ pub fn read(text: Str, style: Style) -> Template fails Refusal {
       (false, some(format)) = (is_prose, read_format(edit scanner))
         else fail Refusal { reason: :bad_placeholder(scanner.text_since(offset)), offset }
 
-      if is_counting == (index is not none) { fail Refusal { reason: :mixed_numbering, offset } }
-      is_counting = index is none
+      // Either all of a text's placeholders are bare, as "%s" is, or none of them is.
+      is_bare = index is none
+      if slots.is_empty() { is_first_bare = is_bare }
+      if is_bare != is_first_bare { fail Refusal { reason: :mixed_numbering, offset } }
+
       key = index else slots.size
       spec label = eaten(from_label, from_specifier)
       spec specifier = eaten(from_specifier, scanner.rest)
