@@ -106,6 +106,7 @@ pub fn list_keys(templates: [Template]) -> Set<Key> {
   keys
 }
 
+// All names tie, and the sort is stable, so they stay in the order that they first appeared.
 fn rank(key: Key) -> Int {
   match key {
     :index(index) => index

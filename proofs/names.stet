@@ -12,11 +12,6 @@ proof fn ascii_is_a_char(text: Str, at: Int) {
   }
 }
 
-pub proof fn name_is_a_label(key: Key, keys: [Key], preferred: Map<Key, Text>, snake_case: Bool) {
-  require can_name(keys, preferred, snake_case), key.is_safe_to_write()
-  claim can_be_label(name_for(key, preferred, snake_case))
-}
-
 proof fn only_ascii_is_respelled(start: [u8], ending: [u8]) {
   require every byte in ending { byte >= 128 }
   claim in_snake_case(start + ending) == in_snake_case(start) + ending

@@ -78,7 +78,7 @@ pub proof fn printf_parts_come_next(rest: [u8], next: [u8], style: Style) {
   others = rest[next.size..]
   prove outline.label_of(next, style) == written
   specifier_comes_next(specifier, others, style)
-  if written.size == 0 {} else {
+  if written.size > 0 {
     prove rest[1..] == written + (['$'] + specifier + others)
     specifiers.digits_lead(written, ['$'] + specifier + others)
   }
