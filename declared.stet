@@ -105,16 +105,13 @@ fn convert_text(text: Str, locale: Text?, from: Style, to: Style, passed: Signat
       == (signature.can_retarget(source, passed.arguments, to)
         and source.can_be_in(to)
         and not (to == :sequential and signature.looks_like_prose(source, passed.arguments))
-        and not ((from.is_printf or to.is_printf) and text.has('\0')))
+        and not is_cut_short_by_nul(text, from, to))
   } else {
     fails
   }
 
   source = read(text, locale, from) catch fault { fail refusal.under_declaration(fault) }
-  if (from.is_printf or to.is_printf) and text.find('\0') is some(offset) {
-    fail DeclaredRefusal { reason: :general(:nul_byte), locale, offset }
-  }
-
+  check_for_nul(text, locale, from, to) catch fault { fail refusal.under_declaration(fault) }
   target = passed.retarget(source, to)
   proof declared_formats_are_kept(source, target, passed.arguments, to)
   written = write(target, to, passed.kinds) catch fault { fail refusal.under_declaration(fault) }

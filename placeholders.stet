@@ -78,11 +78,13 @@ export fn convert(
       == (group.can_retarget(parsed, group.list_keys(parsed).keys(), to, names, snake_case)
         and every each in parsed { each.can_be_in(to) }
         and not (to == :sequential and group.looks_like_prose(parsed))
-        and not ((from.is_printf or to.is_printf) and has_nul(message, translations)))
+        and not is_cut_short_by_nul(message, from, to)
+        and every each in translations { not is_cut_short_by_nul(each.text, from, to) })
   }
 
   sources = read_all(message, translations, from)
-  if from.is_printf or to.is_printf { check_for_nul(message, translations) }
+  check_for_nul(message, none, from, to)
+  for each in translations { check_for_nul(each.text, each.locale, from, to) }
   converted = group.retarget(sources, to, names, snake_case)
   proof formats_are_kept(sources, converted, to)
   texts = write_all(converted, to)
@@ -141,14 +143,12 @@ fn read(text: Str, take locale: Text?, style: Style) -> Template fails Refusal {
   Template { ..parsed, locale }
 }
 
-fn check_for_nul(message: Str, translations: [Translation]) fails Refusal {
-  claim fails == has_nul(message, translations)
+// C stops printing at a NUL byte, so a text can't have one if either style is printf's.
+fn check_for_nul(text: Str, locale: Str?, from: Style, to: Style) fails Refusal {
+  claim fails == is_cut_short_by_nul(text, from, to)
 
-  if message.find('\0') is some(offset) { fail Refusal { reason: :nul_byte, offset } }
-  for translation in translations {
-    if translation.text.find('\0') is some(offset) {
-      fail Refusal { reason: :nul_byte, locale: translation.locale, offset }
-    }
+  if (from.is_printf or to.is_printf) and text.find('\0') is some(offset) {
+    fail Refusal { reason: :nul_byte, locale, offset }
   }
 }
 
@@ -230,8 +230,8 @@ spec fn takes_argument(
   }
 }
 
-spec fn has_nul(message: Str, translations: [Translation]) -> Bool {
-  message.has('\0') or any translation in translations { translation.text.has('\0') }
+spec fn is_cut_short_by_nul(text: Str, from: Style, to: Style) -> Bool {
+  (from.is_printf or to.is_printf) and text.has('\0')
 }
 
 spec fn are_simple(message: Str, translations: [Translation], style: Style) -> Bool {
