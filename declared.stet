@@ -129,7 +129,7 @@ spec fn is_converted_as_declared(
   arguments: [DeclaredArgument],
 ) -> Bool {
   opaque
-  is_converted(source, from, text, to, signature.by_kinds(arguments))
+  is_converted(source, from, text, to, signature.generalized(arguments))
     and (not to.is_printf or reads_declared_c_types(text, to, arguments))
     and (not to.is_printf or keeps_narrowing(source, from, text, to, arguments))
 }

@@ -75,7 +75,7 @@ pub fn retarget(
     every argument in arguments { names.can_be_label(argument.name) }
   }
 
-  Group { templates: relabel_all(templates, keys, arguments, to), arguments }
+  Group { templates: relabel_all(templates, keys, chosen, to), arguments }
 }
 
 // Numbered arguments stay in their order, and named ones are listed as they first appear.
@@ -181,25 +181,31 @@ fn check_lengths(templates: [Template]) {
 fn relabel_all(
   templates: [Template],
   keys: Set<Key>,
-  arguments: [Argument],
+  chosen: Set<Text>,
   to: Style,
 ) -> List<Template> {
-  require keys.size == arguments.size
-  proved require every at, argument in arguments { argument.source == keys.key_at(at) }
+  require keys.size == chosen.size
   claim succeeds == every template in templates { can_reach(template, keys.keys(), to) }
 
-  templates.map(template => relabel(template, keys, arguments, to))
+  templates.map(template => relabel(template, keys, chosen, to))
 }
 
-// Gives each slot the key that its argument has in the target style.
-pub fn relabel(template: Template, keys: Set<Key>, arguments: [Argument], to: Style) -> Template {
-  require keys.size == arguments.size
-  proved require every at, argument in arguments { argument.source == keys.key_at(at) }
-  claim if succeeds { is_retargeted(template, result, arguments, to) }
+// Gives each slot the key that its argument has in the target style. `chosen` has the name for each
+// of `keys`, in the same order.
+pub fn relabel(template: Template, keys: Set<Key>, chosen: Set<Text>, to: Style) -> Template {
+  require keys.size == chosen.size
+  claim if succeeds {
+    every arguments: List<Argument> {
+      if has_keys_and_names(arguments, keys, chosen) {
+        is_retargeted(template, result, arguments, to)
+      }
+    }
+  }
+
   claim succeeds == can_reach(template, keys.keys(), to)
   claim if succeeds
       and template.is_safe_to_write()
-      and every argument in arguments { names.can_be_label(argument.name) } {
+      and every name in chosen { names.can_be_label(name) } {
     result.is_safe_to_write()
   }
 
@@ -212,7 +218,7 @@ pub fn relabel(template: Template, keys: Set<Key>, arguments: [Argument], to: St
   }
 
   slots = List.filled_by(uses.size, at => {
-    key: Key = if to == :named { :name(arguments[uses[at]].name) } else { :index(uses[at]) }
+    key: Key = if to == :named { :name(chosen.key_at(uses[at])) } else { :index(uses[at]) }
     Slot { ..template.slots[at], key }
   })
 

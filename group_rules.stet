@@ -92,6 +92,14 @@ spec fn keeps_numbered_order(keys: [Key]) -> Bool {
   }
 }
 
+spec fn has_keys_and_names(arguments: [Argument], keys: Set<Key>, chosen: Set<Text>) -> Bool {
+  arguments.size == keys.size
+    and arguments.size == chosen.size
+    and every at, argument in arguments {
+      argument.source == keys.key_at(at) and argument.name == chosen.key_at(at)
+    }
+}
+
 // Whether a key in the target style refers to the argument that the source called `source`.
 spec fn refers_to(key: Key, source: Key, arguments: [Argument], to: Style) -> Bool {
   match key {

@@ -219,7 +219,8 @@ fn allows_length(notation: Notation, length: Str) -> Bool {
     and length is "hh" | "h" | "ll" | "j" | "z" | "t" | "q"
 }
 
-// `takes` has the exact type of each argument.
+// `takes` has the exact type of each argument. It's a list of its own, since reading the types from
+// whole arguments misses the cache in a large group.
 pub fn write(template: Template, style: Style, takes: [ArgumentType]) -> Text fails Refusal {
   proved require style.is_printf and template.is_safe_to_write()
   claim if succeeds { outline.is_written_as(template, takes, style, result) }

@@ -17,22 +17,19 @@ pub data Declared {
 // An argument's number in the converted templates is its position in the list.
 pub data DeclaredArgument { source: Key, name: Text, takes: DeclaredType }
 
-// A declaration that has no faults, with a name for each argument. The other fields are views of
-// `arguments`, which are kept so that a text's cost doesn't grow with the declaration.
+// A declaration that has no faults, with a name for each argument. The other fields are the columns
+// of `arguments`, in the shapes that relabeling and writing take for `convert` too. They're made
+// once, so that a text's cost doesn't grow with the declaration.
 pub type Signature {
   pub readonly arguments: List<DeclaredArgument>,
-  pub readonly kinds: List<ArgumentType>,
-  by_kind: List<Argument>,
   keys: Set<Key>,
+  names: Set<Text>,
+  pub readonly kinds: List<ArgumentType>,
 }
-  claim @kinds == @arguments.map(argument => argument.takes.kind)
-  claim @by_kind == by_kinds(@arguments)
   claim @keys.keys() == keys_of(@arguments)
+  claim @names.keys() == @arguments.map(argument => argument.name)
+  claim @kinds == @arguments.map(argument => argument.takes.kind)
   claim every argument in @arguments { names.can_be_label(argument.name) }
-
-pub fn DeclaredArgument.by_kind(self) -> Argument {
-  Argument { source: @source, name: @name, takes: @takes.kind }
-}
 
 pub fn of(
   declaration: [Declared],
@@ -57,9 +54,9 @@ pub fn of(
 
   Signature {
     arguments,
-    kinds: arguments.map(argument => argument.takes.kind),
-    by_kind: arguments.map(argument => argument.by_kind()),
     keys,
+    names: chosen,
+    kinds: arguments.map(argument => argument.takes.kind),
   }
 }
 
@@ -71,7 +68,7 @@ pub fn Signature.retarget(self, source: Template, to: Style) -> Template fails D
   claim if succeeds and source.is_safe_to_write() { result.is_safe_to_write() }
 
   retyped = @with_declared_lengths(source)
-  group.relabel(retyped, @keys, @by_kind, to) catch fault { fail refusal.under_declaration(fault) }
+  group.relabel(retyped, @keys, @names, to) catch fault { fail refusal.under_declaration(fault) }
 }
 
 fn Signature.with_declared_lengths(self, source: Template) -> Template fails DeclaredRefusal {

@@ -38,7 +38,9 @@ pub spec fn is_argument_list(
   }
 }
 
-pub spec fn by_kinds(arguments: [DeclaredArgument]) -> [Argument] {
+// The arguments as `convert` would list them, so that the claims of both can share definitions.
+// There a 64-bit integer is just an integer.
+pub spec fn generalized(arguments: [DeclaredArgument]) -> [Argument] {
   arguments.map(argument => Argument {
     source: argument.source,
     name: argument.name,
@@ -108,6 +110,6 @@ pub spec fn is_retargeted(
 ) -> Bool {
   any retyped: Template {
     has_declared_lengths(before, retyped, arguments)
-      and group.is_retargeted(retyped, after, by_kinds(arguments), to)
+      and group.is_retargeted(retyped, after, generalized(arguments), to)
   }
 }

@@ -21,11 +21,11 @@ proof fn declared_steps_convert(
   to: Style,
   arguments: [DeclaredArgument],
 ) {
-  spec by_kind = signature.by_kinds(arguments)
+  spec general = signature.generalized(arguments)
 
   require outline.is_read_as(text, from, source), outline.narrows_as(text, from, source)
   require signature.is_retargeted(source, target, arguments, to)
-  require outline.is_written_as(target, types_for(to, by_kind), to, written)
+  require outline.is_written_as(target, types_for(to, general), to, written)
 
   claim is_converted_as_declared(text, from, written, to, arguments)
 
@@ -36,13 +36,13 @@ proof fn declared_steps_convert(
 
   prove every retyped: Template {
     if signature.has_declared_lengths(source, retyped, arguments)
-        and group.is_retargeted(retyped, target, by_kind, to) {
-      is_converted(text, from, written, to, by_kind)
+        and group.is_retargeted(retyped, target, general, to) {
+      is_converted(text, from, written, to, general)
     }
   } by {
     prove outline.is_read_as(text, from, retyped)
-    prove are_typed(retyped, by_kind, to)
-    steps_convert(text, from, retyped, target, written, to, by_kind)
+    prove are_typed(retyped, general, to)
+    steps_convert(text, from, retyped, target, written, to, general)
   }
 }
 
@@ -53,7 +53,7 @@ proof fn c_types_are_declared(
   to: Style,
   arguments: [DeclaredArgument],
 ) {
-  spec takes = types_for(to, signature.by_kinds(arguments))
+  spec takes = types_for(to, signature.generalized(arguments))
 
   require to.is_printf, signature.is_retargeted(source, target, arguments, to)
   require outline.is_written_as(target, takes, to, written)
@@ -76,7 +76,7 @@ proof fn narrowing_is_kept(
   to: Style,
   arguments: [DeclaredArgument],
 ) {
-  spec takes = types_for(to, signature.by_kinds(arguments))
+  spec takes = types_for(to, signature.generalized(arguments))
 
   require outline.narrows_as(text, from, source)
   require to.is_printf, signature.is_retargeted(source, target, arguments, to)
