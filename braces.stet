@@ -249,7 +249,7 @@ fn is_valid(format: Format) -> Bool {
 pub fn write(template: Template, style: Style) -> Text fails Refusal {
   proved require not style.is_printf and template.is_safe_to_write()
   claim if succeeds { outline.is_written_as(template, [], style, result) }
-  claim succeeds == template.can_be_in(style)
+  claim succeeds == template.can_be_in(style, _ => :anything)
 
   var text = ""
   spec var written = outline.empty()

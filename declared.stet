@@ -103,8 +103,7 @@ fn convert_text(text: Str, locale: Text?, from: Style, to: Style, passed: Signat
   claim if read(text, locale, from) returns source {
     succeeds
       == (signature.can_retarget(source, passed.arguments, to)
-        and source.can_be_in(to)
-        and not (to == :sequential and signature.looks_like_prose(source, passed.arguments))
+        and source.can_be_in(to, key => signature.exact_type_of(key, passed.arguments))
         and not is_cut_short_by_nul(text, from, to))
   } else {
     fails

@@ -1,6 +1,7 @@
 // How a slot prints its value, and what that asks of the value's type.
 import scan { Scanner }
 import ./outline
+import ./template { Style }
 import ./types { ArgumentType, DeclaredType, Value }
 
 // Each notation has its letter in printf, unless printf lacks it, and its letter in braces. Where
@@ -177,8 +178,18 @@ pub spec fn Format.has_safe_length(self) -> Bool {
   every byte in @length.bytes { byte is 'h' | 'l' | 'j' | 'z' | 't' | 'q' | 'L' }
 }
 
+// Whether a style has an equivalent of this format, for an argument of this exact type. Only the
+// sequential style depends on the type.
+pub spec fn Format.can_be_in(self, style: Style, takes: ArgumentType) -> Bool {
+  match style {
+    :sequential => @can_be_in_printf() and not @looks_like_prose(takes)
+    :numbered_printf => @can_be_in_printf()
+    :numbered | :named => @can_be_in_braces()
+  }
+}
+
 // Whether str.format can print what this format does.
-pub spec fn Format.can_be_in_braces(self) -> Bool {
+spec fn Format.can_be_in_braces(self) -> Bool {
   if @has_octal_zero or @grouping == :by_locale { return false }
   fewest = @precision else return true
   @notation.takes != :integer
@@ -200,13 +211,13 @@ pub spec fn Format.can_be_in_printf(self) -> Bool {
 
 // Whether printf's slot would have only the space flag before its letters, as in "% d". There an
 // integer loses its "#", and an untyped float gains a precision.
-pub spec fn Format.looks_like_prose(self, is_for_integer: Bool) -> Bool {
+pub spec fn Format.looks_like_prose(self, takes: ArgumentType) -> Bool {
   opaque
   @sign == :space
     and @width == 0
     and @precision is none
     and @grouping is none
-    and (is_for_integer or not (@notation == :plain or @is_alternate or @has_octal_zero))
+    and (takes == :integer or not (@notation == :plain or @is_alternate or @has_octal_zero))
 }
 
 // printf puts spaces on one side, or zeros between a number's sign and its digits.

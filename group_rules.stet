@@ -63,20 +63,20 @@ spec fn all_slots_allow(value: Value, key: Key, templates: [Template]) -> Bool {
   }
 }
 
-// Braces take every value that the slots allow. printf takes one kind, which is the first of those.
+// printf needs one type for an argument, and takes the first that all of its slots allow.
+pub spec fn exact_type_of(key: Key, templates: [Template]) -> ArgumentType {
+  if all_slots_allow(:a_text, key, templates) { return :text }
+  if all_slots_allow(:an_integer, key, templates) { :integer } else { :float }
+}
+
+// Braces take every value that the slots allow, and printf takes one type of those.
 spec fn is_type_for(takes: ArgumentType, key: Key, templates: [Template], to: Style) -> Bool {
   opaque
   text = all_slots_allow(:a_text, key, templates)
   integer = all_slots_allow(:an_integer, key, templates)
   float = all_slots_allow(:a_float, key, templates)
   if to.is_printf {
-    if text {
-      takes == :text
-    } else if integer {
-      takes == :integer
-    } else {
-      float and takes == :float
-    }
+    (text or integer or float) and takes == exact_type_of(key, templates)
   } else {
     types.allows(takes, :a_text) == text
       and types.allows(takes, :an_integer) == integer
@@ -138,16 +138,6 @@ pub spec fn can_retarget(
     and types_agree(templates)
     and (not to.is_printf or lengths_agree(templates))
     and every template in templates { can_reach(template, keys, to) }
-}
-
-// Whether a slot would look like prose in the sequential style. Its sign rules out text, so its
-// argument is an integer if it can be.
-pub spec fn looks_like_prose(templates: [Template]) -> Bool {
-  any template in templates {
-    any slot in template.slots {
-      slot.format.looks_like_prose(all_slots_allow(:an_integer, slot.key, templates))
-    }
-  }
 }
 
 spec fn types_agree(templates: [Template]) -> Bool {

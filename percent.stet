@@ -225,9 +225,7 @@ pub fn write(template: Template, style: Style, takes: [ArgumentType]) -> Text fa
   proved require style.is_printf and template.is_safe_to_write()
   claim if succeeds { outline.is_written_as(template, takes, style, result) }
   claim if template.has_exact_types(takes) {
-    succeeds
-      == (template.can_be_in(style)
-        and not (style == :sequential and template.looks_like_prose(takes)))
+    succeeds == template.can_be_in(style, key => outline.type_of(key, takes))
   }
 
   var text = ""
@@ -235,8 +233,10 @@ pub fn write(template: Template, style: Style, takes: [ArgumentType]) -> Text fa
   for at, slot in template.slots {
     invariant outline.of(text, style) == written and written.ending == []
     invariant outline.are_written_as(template.slots[..at], takes, style, written.placeholders)
-    invariant if template.has_exact_types(takes) and style == :sequential {
-      every done in template.slots[..at] { not done.looks_like_prose(takes) }
+    invariant if template.has_exact_types(takes) {
+      every done in template.slots[..at] {
+        done.format.can_be_in(style, outline.type_of(done.key, takes))
+      }
     }
 
     :index(index) = slot.key else panic("a printf style has no names")
@@ -292,7 +292,7 @@ fn write_format(format: Format) -> Text fails Feature {
 
   claim if succeeds { specifiers.has_length(result, format.length) }
   claim if succeeds and format.has_safe_length() {
-    begins_like_prose(result) == format.looks_like_prose(format.notation.takes == :integer)
+    begins_like_prose(result) == format.looks_like_prose(format.notation.takes)
   }
 
   letter = format.notation.in_printf else fail Feature.notation

@@ -76,8 +76,7 @@ export fn convert(
   claim if read_all(message, translations, from) returns parsed {
     succeeds
       == (group.can_retarget(parsed, group.list_keys(parsed).keys(), to, names, snake_case)
-        and every each in parsed { each.can_be_in(to) }
-        and not (to == :sequential and group.looks_like_prose(parsed))
+        and every each in parsed { each.can_be_in(to, key => group.exact_type_of(key, parsed)) }
         and not is_cut_short_by_nul(message, from, to)
         and every each in translations { not is_cut_short_by_nul(each.text, from, to) })
   }
@@ -153,20 +152,19 @@ fn check_for_nul(text: Str, locale: Str?, from: Style, to: Style) fails Refusal 
 }
 
 fn write_all(converted: Group, style: Style) -> List<Text> fails Refusal {
+  spec takes = types_for(style, converted.arguments)
+
   proved require every each in converted.templates { each.is_safe_to_write() }
   claim if succeeds {
     result.size == converted.templates.size and every at, each in converted.templates {
-      outline.is_written_as(each, types_for(style, converted.arguments), style, result[at])
+      outline.is_written_as(each, takes, style, result[at])
     }
   }
 
-  claim if not style.is_printf or every each in converted.templates {
-    each.has_exact_types(types_for(style, converted.arguments))
-  } {
+  claim if not style.is_printf
+      or every each in converted.templates { each.has_exact_types(takes) } {
     succeeds == every each in converted.templates {
-      each.can_be_in(style)
-        and not (style == :sequential
-          and each.looks_like_prose(types_for(style, converted.arguments)))
+      each.can_be_in(style, key => outline.type_of(key, takes))
     }
   }
 

@@ -64,13 +64,10 @@ pub spec fn can_retarget(source: Template, arguments: [DeclaredArgument], to: St
     and group.can_reach(source, keys_of(arguments), to)
 }
 
-// Whether a slot would look like prose in the sequential style.
-pub spec fn looks_like_prose(source: Template, arguments: [DeclaredArgument]) -> Bool {
-  any slot in source.slots {
-    any argument in arguments {
-      argument.source == slot.key and slot.format.looks_like_prose(argument.takes.kind == :integer)
-    }
-  }
+// The kind of type that's declared for a key. It's open if the key isn't declared.
+pub spec fn exact_type_of(key: Key, arguments: [DeclaredArgument]) -> ArgumentType {
+  at = arguments.find_where(argument => argument.source == key) else return :anything
+  arguments[at].takes.kind
 }
 
 // Whether two templates differ only in their length modifiers, which are for the declared types.

@@ -48,20 +48,9 @@ pub spec fn Key.is_safe_to_write(self) -> Bool {
   self is not :name(_) or (self is :name(name) and names.can_be_label(name))
 }
 
-// Whether a style has an equivalent of each slot's format.
-pub spec fn Template.can_be_in(self, style: Style) -> Bool {
-  every slot in @slots {
-    if style.is_printf { slot.format.can_be_in_printf() } else { slot.format.can_be_in_braces() }
-  }
-}
-
-// Whether a slot would look like prose in the sequential style, with arguments of these types.
-pub spec fn Template.looks_like_prose(self, takes: [ArgumentType]) -> Bool {
-  any slot in @slots { slot.looks_like_prose(takes) }
-}
-
-pub spec fn Slot.looks_like_prose(self, takes: [ArgumentType]) -> Bool {
-  @format.looks_like_prose(@key is :index(index) and takes.get(index) is some(:integer))
+// Whether a style has an equivalent of each slot's format. `type_of` gives a key's exact type.
+pub spec fn Template.can_be_in(self, style: Style, type_of: fn(Key) -> ArgumentType) -> Bool {
+  every slot in @slots { slot.format.can_be_in(style, type_of(slot.key)) }
 }
 
 // Whether each slot's key is the index of an exact type that the slot can print.

@@ -6,9 +6,16 @@ proof fn declared_formats_are_kept(
   arguments: [DeclaredArgument],
   to: Style,
 ) {
+  spec takes = arguments.map(argument => argument.takes.kind)
+
   require signature.is_retargeted(source, target, arguments, to)
-  claim target.can_be_in(to) == source.can_be_in(to)
-  claim not to.is_printf or target.has_exact_types(arguments.map(argument => argument.takes.kind))
+  require every argument in arguments {
+    argument.takes.kind == signature.exact_type_of(argument.source, arguments)
+  }
+
+  claim target.can_be_in(to, key => outline.type_of(key, takes))
+    == source.can_be_in(to, key => signature.exact_type_of(key, arguments))
+  claim not to.is_printf or target.has_exact_types(takes)
 }
 
 // Reading, retargeting and writing add up to a conversion, whatever length modifiers were set.

@@ -40,8 +40,7 @@ proof fn writes_what_it_can(format: Format, takes: ArgumentType) {
       and types.fits(takes, format.takes()) {
     explicit.can_be_in_printf() == format.can_be_in_printf()
       and if format.can_be_in_printf() {
-        explicit.looks_like_prose(explicit.notation.takes == :integer)
-          == format.looks_like_prose(takes == :integer)
+        explicit.looks_like_prose(explicit.notation.takes) == format.looks_like_prose(takes)
       }
   }
 }

@@ -68,11 +68,17 @@ spec fn is_retargeted(sources: [Template], converted: Group, to: Style) -> Bool 
 }
 
 proof fn formats_are_kept(sources: [Template], converted: Group, to: Style) {
+  spec takes = types_for(to, converted.arguments)
+
   require is_retargeted(sources, converted, to)
+  require not to.is_printf or every argument in converted.arguments {
+    argument.takes == group.exact_type_of(argument.source, sources)
+  }
+
   claim every at, each in sources {
-    converted.templates[at].can_be_in(to) == each.can_be_in(to)
-      and (not to.is_printf
-        or converted.templates[at].has_exact_types(types_for(to, converted.arguments)))
+    converted.templates[at].can_be_in(to, key => outline.type_of(key, takes))
+        == each.can_be_in(to, key => group.exact_type_of(key, sources))
+      and (not to.is_printf or converted.templates[at].has_exact_types(takes))
   }
 }
 
