@@ -63,8 +63,10 @@ pub fn read(text: Str, style: Style) -> Template fails Refusal {
       index = read_index(edit scanner)
       spec from_specifier = scanner.rest
 
-      (false, some(format)) = (is_prose, read_format(edit scanner))
-        else fail Refusal { reason: :bad_placeholder(scanner.text_since(offset)), offset }
+      // Prose is read as a format too, so that its refusal can quote all that printf would take,
+      // such as the "% d" of "50% discount".
+      format = read_format(edit scanner) else fail bad_placeholder(scanner, offset)
+      if is_prose { fail bad_placeholder(scanner, offset) }
 
       // Either all of a text's placeholders are bare, as "%s" is, or none of them is.
       is_bare = index is none
@@ -87,6 +89,11 @@ pub fn read(text: Str, style: Style) -> Template fails Refusal {
   }
 
   Template { locale: none, slots, ending: literal }
+}
+
+// Quotes what has been read since the percent sign at `offset`.
+fn bad_placeholder(scanner: Scanner, offset: Size) -> Refusal {
+  Refusal { reason: :bad_placeholder(scanner.text_since(offset)), offset }
 }
 
 // Whether what follows a percent sign is spaces and then a letter. printf would find "% d" in
