@@ -152,19 +152,19 @@ fn check_for_nul(text: Str, locale: Str?, from: Style, to: Style) fails Refusal 
 }
 
 fn write_all(converted: Group, style: Style) -> List<Text> fails Refusal {
-  spec takes = types_for(style, converted.arguments)
+  spec exact_types = types_for(style, converted.arguments)
 
   proved require every each in converted.templates { each.is_safe_to_write() }
   claim if succeeds {
     result.size == converted.templates.size and every at, each in converted.templates {
-      outline.is_written_as(each, takes, style, result[at])
+      outline.is_written_as(each, exact_types, style, result[at])
     }
   }
 
   claim if not style.is_printf
-      or every each in converted.templates { each.has_exact_types(takes) } {
+      or every each in converted.templates { each.has_exact_types(exact_types) } {
     succeeds == every each in converted.templates {
-      each.can_be_in(style, key => outline.type_of(key, takes))
+      each.can_be_in(style, key => outline.type_of(key, exact_types))
     }
   }
 
