@@ -4,7 +4,7 @@
 1. Each value prints in the slot where it printed before, in the message and in every translation.
 2. An argument has the same name or number in every translation, and no two arguments share one.
 3. Literal text prints as it did, including braces and percent signs.
-4. Width and precision are carried over, and the snake case option changes nothing but names.
+4. Width and precision are carried over, and the snake case option never changes a slot's format or literal text.
 5. What the target style can't say is refused, and never dropped. So the sequential style refuses a text that reorders, repeats or skips arguments, and `%1$s` refuses one that skips an argument.
 6. An argument has one type, which every one of its slots can print. It's the declared type, if there's a declaration. Otherwise, for braces, it's no narrower than the slots ask.
 7. Under a declaration, the list is exactly the declared arguments, in their order. Otherwise it has just the arguments that some slot uses, where numbered ones keep their order and named ones are listed as they first appear.
